@@ -1,0 +1,17 @@
+# Notes
+
+## Open questions
+- SPEC.md doesn't say how the spare bytes are split. We use Knuth's figures for Garwick's method: nine tenths by growth, and the rest evenly.
+- SPEC.md doesn't define recent growth. We take it to be how much larger an area is than at the last repack, counting the request that caused this one. So an area that shrank, or that grew and shrank back, has grown by 0.
+
+## Rules that must always hold
+1. I'm refused room only when the whole memory has too few spare bytes, and a refusal changes nothing.
+2. My bytes stay as I left them, in one piece, whatever the other areas do and however often the memory is repacked.
+3. A repack moves each area at most once.
+4. An area that grew more never gets a smaller gap, apart from one byte of rounding.
+5. The number of moved bytes that I'm told is the number that repacking really moved.
+6. Nothing uses a second buffer. Once the memory is made, no call allocates.
+
+## Other rules
+- The unit of rounding is one byte.
+- A gap is measured after the request that caused the repack has been met.
