@@ -1,0 +1,60 @@
+test "an area is a stack of bytes" {
+  var memory = Memory(64)
+  memory.push(3, 'a')
+  memory.extend(3, "bcd")
+  expect memory.pop(3) == 'd' and memory.bytes(3) == "abc".bytes
+  memory.truncate(3, 9)
+  expect memory.size(3) == 3
+  memory.truncate(3, 0)
+  expect memory.pop(3) is none and memory.spare() == 64 and memory.area_count() == 12
+}
+
+test "an area's bytes can be edited in place" {
+  var memory = Memory(16, 2)
+  memory.extend(1, "cat")
+  memory.bytes(1)[0] = 'b'
+  expect memory.bytes(1) == "bat".bytes
+}
+
+test "a repack waits until an area hits its neighbor, and reports what it moved" {
+  var memory = Memory(30, 3)
+  memory.extend(1, "abc")
+  memory.extend(2, "de")
+  memory.extend(0, "0123456789")
+  expect memory.repack_count == 0 and memory.gap(0) == 0
+
+  // The areas have grown by 11, 3 and 2. They share 12 bytes as 8, 2 and 1, and 3 more evenly.
+  memory.push(0, '!')
+  expect memory.repack_count == 1 and memory.bytes_moved == 5
+  expect [memory.gap(0), memory.gap(1), memory.gap(2)] == [9, 3, 2]
+  expect memory.bytes(1) == "abc".bytes and memory.bytes(2) == "de".bytes
+}
+
+test "only growth since the last repack counts" {
+  var memory = Memory(1000, 2)
+  memory.extend(0, [u8(1); 501])
+  memory.extend(1, [u8(2); 99])
+  expect memory.repack_count == 2 and [memory.gap(0), memory.gap(1)] == [20, 380]
+}
+
+test "any one area can take the whole memory, and no more" {
+  area = each(0..12)
+  var memory = Memory(100)
+  for n in 0..100 { memory.push(area, u8(n)) }
+  expect memory.bytes(area) == List.filled_by(100, n => u8(n))
+  expect memory.push(each(0..12), 0) fails Full { wanted: 1, spare: 0 }
+}
+
+test "a request that's too large adds nothing" {
+  var memory = Memory(5, 2)
+  memory.extend(0, "ab")
+  expect memory.extend(1, "wxyz") fails Full { wanted: 4, spare: 3 }
+  expect memory.size(1) == 0 and memory.repack_count == 0
+  expect "{Full { wanted: 4, spare: 3 }}" == "out of memory: wanted 4 bytes, with 3 spare"
+}
+
+test "a memory of no bytes takes only empty requests" {
+  var memory = Memory(0)
+  memory.extend(5, "")
+  expect memory.push(5, 1) fails Full { wanted: 1, spare: 0 }
+}

@@ -1,0 +1,131 @@
+// Runs the package beside a plain version, which keeps a separate list for each area, and checks
+// the rules in NOTES.md after every step. It sees only what a user of the package would.
+import random
+import stacks { Full, Memory }
+
+type Action = push(u8) | extend(List<u8>) | pop | truncate(u8)
+data Step { area: u8, action: Action }
+
+// `baselines` has the areas' sizes at the last repack.
+data Model { capacity: Int, areas: List<List<u8>>, baselines: List<Int> }
+
+fn Model.new(capacity: Size, area_count: Size) -> Model {
+  Model {
+    capacity,
+    areas: List.filled(area_count, List<u8>()),
+    baselines: List.filled(area_count, 0),
+  }
+}
+
+fn Model.spare(self) -> Int { @capacity - @areas.sum(area => area.size) }
+
+// Takes a step in both, and checks the outcome.
+fn take_step(edit memory: Memory, edit model: Model, step: Step) {
+  area = Int(step.area) % model.areas.size
+  before = copy memory
+  var contents = copy model.areas[area]
+  refusal = refusal_of(() => match step.action {
+    :push(byte) => {
+      contents.push(byte)
+      memory.push(area, byte)
+    }
+    :extend(bytes) => {
+      contents.extend(bytes)
+      memory.extend(area, bytes)
+    }
+    :pop => { expect memory.pop(area) == contents.pop() }
+    :truncate(size) => {
+      contents.truncate(size)
+      memory.truncate(area, size)
+    }
+  })
+
+  wanted = contents.size - model.areas[area].size
+  if wanted > model.spare() {
+    expect refusal == Full { wanted, spare: model.spare() } and memory == before
+    return
+  }
+
+  expect refusal is none
+  model.areas[area] = contents
+  expect_same_contents(memory, model)
+  expect memory.bytes_moved - before.bytes_moved == bytes_displaced(before, memory)
+  if wanted > before.gap(area) {
+    expect memory.repack_count == before.repack_count + 1
+    expect_fair_gaps(memory, model)
+    model.baselines = model.areas.map(bytes => bytes.size)
+  } else {
+    expect memory.repack_count == before.repack_count and memory.bytes_moved == before.bytes_moved
+  }
+}
+
+fn refusal_of(work: fn() fails Full) -> Full? {
+  work() catch full { return full }
+  none
+}
+
+// The areas and their gaps also have to cover the region exactly, in order.
+fn expect_same_contents(memory: Memory, model: Model) {
+  var position = 0
+  for area, bytes in model.areas {
+    expect memory.bytes(area) == bytes and memory.start(area) == position
+    position += memory.size(area) + memory.gap(area)
+  }
+
+  expect position == model.capacity and memory.spare() == model.spare()
+}
+
+// What a repack has moved, if it moved each area that's now elsewhere exactly once.
+fn bytes_displaced(before: Memory, after: Memory) -> Int {
+  var total = 0
+  for area in 0..before.area_count() {
+    if before.start(area) != after.start(area) { total += before.size(area) }
+  }
+
+  total
+}
+
+fn expect_fair_gaps(memory: Memory, model: Model) {
+  count = model.areas.size
+  growths = List.filled_by(count, area => max(model.areas[area].size - model.baselines[area], 0))
+  for area, growth in growths {
+    for other, other_growth in growths {
+      if growth >= other_growth { expect memory.gap(area) + 1 >= memory.gap(other) }
+    }
+
+    // This is the share that Knuth gives, before any rounding.
+    exact = F64(model.spare()) * (0.1 / F64(count) + 0.9 * F64(growth) / F64(growths.sum()))
+    expect (F64(memory.gap(area)) - exact).abs() < 3.0
+  }
+}
+
+type AreaCount = Int where 1 <= it <= 13
+
+test "it agrees with a list for each area" (
+  capacity: u8,
+  area_count: AreaCount,
+  steps: List<Step>,
+) {
+  var memory = Memory(capacity, area_count), model = Model(capacity, area_count)
+  for step in steps { take_step(edit memory, edit model, step) }
+}
+
+// Generated lists are short, so this one runs on until the memory has filled and emptied many
+// times.
+test "it still agrees after a long run with a dozen areas" {
+  capacity = each(7, 100, 1000)
+  var memory = Memory(capacity), model = Model(capacity, 12), rng = random.new(capacity)
+  for _ in 0..4000 {
+    byte = u8(rng.below(256))
+    action: Action = match rng.below(8) {
+      0..=2 => :push(byte)
+      3..=5 => :extend(List.filled_by(rng.below(capacity / 10 + 3), _ => u8(rng.below(256))))
+      6 => :pop
+      else => :truncate(byte % 16)
+    }
+
+    take_step(edit memory, edit model, Step { area: u8(rng.below(12)), action })
+  }
+
+  expect memory.repack_count > 100
+}
