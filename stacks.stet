@@ -90,6 +90,33 @@ pub inline fn Memory.extend(edit self, area: Size, bytes: [u8]) fails Full {
   @region[at..at + bytes.size].copy_from(bytes)
 }
 
+// Adds bytes from..to of the area `source` to the end of an area, which may be the same one.
+// Passing them to extend would copy them to a temporary buffer first, since a repack may move them.
+pub fn Memory.extend_from(edit self, area: Size, source: Size, from: Size, to: Size) fails Full {
+  require area < @area_count(), source < @area_count(), from <= to <= @size(source)
+
+  at = @lengthen(area, to - from)
+  @region.copy_items(@areas[source].start + from, at, to - from)
+}
+
+// Adds `count` copies of a byte to the end of an area.
+pub fn Memory.grow_by(edit self, area: Size, count: Size, byte: u8) fails Full {
+  require area < @area_count()
+
+  at = @lengthen(area, count)
+  @region[at..at + count].fill(byte)
+}
+
+// Inserts bytes before position `at` of an area.
+pub fn Memory.insert(edit self, area: Size, at: Size, bytes: [u8]) fails Full {
+  require area < @area_count(), at <= @size(area)
+
+  old_end = @lengthen(area, bytes.size)
+  place = @areas[area].start + at
+  @region.copy_items(place, place + bytes.size, old_end - place)
+  @region[place..place + bytes.size].copy_from(bytes)
+}
+
 // Removes an area's last byte and returns it, or returns none if the area is empty.
 pub fn Memory.pop(edit self, area: Size) -> u8? {
   require area < @area_count()
@@ -98,6 +125,27 @@ pub fn Memory.pop(edit self, area: Size) -> u8? {
   if bounds.end == bounds.start { return none }
   bounds.end -= 1
   @region[bounds.end]
+}
+
+// Fills `out` with an area's last bytes, in the order that they lie, and removes them. If the area
+// has too few, it changes nothing and returns false.
+pub inline fn Memory.pop_into(edit self, area: Size, edit out: [u8]) -> Bool {
+  require area < @area_count()
+
+  edit bounds = @areas[area]
+  if out.size > bounds.size() { return false }
+  bounds.end -= out.size
+  out.copy_from(@region[bounds.end..bounds.end + out.size])
+  true
+}
+
+// Removes bytes from..to of an area, and closes up the rest.
+pub fn Memory.remove_range(edit self, area: Size, from: Size, to: Size) {
+  require area < @area_count(), from <= to <= @size(area)
+
+  edit bounds = @areas[area]
+  @region.copy_items(bounds.start + to, bounds.start + from, bounds.size() - to)
+  bounds.end -= to - from
 }
 
 // Keeps at most the first `size` bytes of an area.

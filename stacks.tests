@@ -16,6 +16,36 @@ test "an area's bytes can be edited in place" {
   expect memory.bytes(1) == "bat".bytes
 }
 
+test "text can be inserted and removed in the middle of an area" {
+  var memory = Memory(12, 3)
+  memory.extend(1, "y=x")
+  memory.insert(1, 2, "sin(")
+  memory.push(1, ')')
+  expect memory.bytes(1) == "y=sin(x)".bytes
+  memory.remove_range(1, 0, 5)
+  expect memory.bytes(1) == "(x)".bytes
+}
+
+test "a value of several bytes is popped whole or not at all" {
+  var memory = Memory(16, 2), out = [u8(0); 3]
+  memory.extend(0, "abcde")
+  expect memory.pop_into(0, edit out) and out[..] == "cde".bytes
+  expect not memory.pop_into(0, edit out) and out[..] == "cde".bytes and memory.size(0) == 2
+}
+
+test "a copy between areas finds its source after a repack has moved it" {
+  var memory = Memory(12, 3)
+  memory.extend(0, "abc")
+  memory.extend(1, "wxyz")
+  memory.extend_from(0, 1, 1, 4)
+  expect memory.start(1) != 4 and memory.bytes(0) == "abcxyz".bytes
+}
+
+test "a huge request is refused like any other" {
+  var memory = Memory(8)
+  expect memory.grow_by(11, 1 << 56, 0) fails Full { spare: 8, .. }
+}
+
 test "a repack waits until an area hits its neighbor, and reports what it moved" {
   var memory = Memory(30, 3)
   memory.extend(1, "abc")

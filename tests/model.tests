@@ -3,7 +3,18 @@
 import random
 import stacks { Full, Memory }
 
-type Action = push(u8) | extend(List<u8>) | pop | truncate(u8)
+// A step's areas and positions are taken modulo the number that there are.
+type Action =
+  | push(u8)
+  | extend(List<u8>)
+  | extend_from(u8, u8, u8)
+  | grow_by(u8, u8)
+  | insert(u8, List<u8>)
+  | pop
+  | pop_into(u8)
+  | remove_range(u8, u8)
+  | truncate(u8)
+
 data Step { area: u8, action: Action }
 
 // `baselines` has the areas' sizes at the last repack.
@@ -33,7 +44,33 @@ fn take_step(edit memory: Memory, edit model: Model, step: Step) {
       contents.extend(bytes)
       memory.extend(area, bytes)
     }
+    :extend_from(pick, a, b) => {
+      source = Int(pick) % model.areas.size
+      (from, to) = range_within(model.areas[source].size, a, b)
+      contents.extend(model.areas[source][from..to])
+      memory.extend_from(area, source, from, to)
+    }
+    :grow_by(count, byte) => {
+      contents.grow_by(count, byte)
+      memory.grow_by(area, count, byte)
+    }
+    :insert(pick, bytes) => {
+      at = Int(pick) % (contents.size + 1)
+      contents = concat([contents[..at], bytes[..], contents[at..]])
+      memory.insert(area, at, bytes)
+    }
     :pop => { expect memory.pop(area) == contents.pop() }
+    :pop_into(count) => {
+      var out = List.filled(count, u8(0))
+      has_enough = count <= contents.size
+      expect memory.pop_into(area, edit out) == has_enough
+      if has_enough { expect out == contents.split_off(contents.size - count) }
+    }
+    :remove_range(a, b) => {
+      (from, to) = range_within(contents.size, a, b)
+      contents.remove_range(from, to)
+      memory.remove_range(area, from, to)
+    }
     :truncate(size) => {
       contents.truncate(size)
       memory.truncate(area, size)
@@ -57,6 +94,10 @@ fn take_step(edit memory: Memory, edit model: Model, step: Step) {
   } else {
     expect memory.repack_count == before.repack_count and memory.bytes_moved == before.bytes_moved
   }
+}
+
+fn range_within(size: Int, a: Int, b: Int) -> (Int, Int) {
+  (min(a % (size + 1), b % (size + 1)), max(a % (size + 1), b % (size + 1)))
 }
 
 fn refusal_of(work: fn() fails Full) -> Full? {
@@ -116,12 +157,18 @@ test "it still agrees after a long run with a dozen areas" {
   capacity = each(7, 100, 1000)
   var memory = Memory(capacity), model = Model(capacity, 12), rng = random.new(capacity)
   for _ in 0..4000 {
-    byte = u8(rng.below(256))
-    action: Action = match rng.below(8) {
-      0..=2 => :push(byte)
-      3..=5 => :extend(List.filled_by(rng.below(capacity / 10 + 3), _ => u8(rng.below(256))))
-      6 => :pop
-      else => :truncate(byte % 16)
+    [a, b, c] = List.filled_by(3, _ => u8(rng.below(256))) else never
+    bytes = List.filled_by(rng.below(capacity / 10 + 3), _ => u8(rng.below(256)))
+    action: Action = match rng.below(9) {
+      0 => :push(a)
+      1 => :extend(bytes)
+      2 => :extend_from(a, b, c)
+      3 => :grow_by(a % 16, b)
+      4 => :insert(a, bytes)
+      5 => :pop
+      6 => :pop_into(a % 16)
+      7 => :remove_range(a, b)
+      else => :truncate(a % 16)
     }
 
     take_step(edit memory, edit model, Step { area: u8(rng.below(12)), action })
