@@ -7,74 +7,203 @@ pub data Area {
   end: Size,
   limit: Size,
   baseline: Size,  // Its size after the last repack, from which its growth is measured.
-}
+} where start <= end
 
 pub fn Area.size(self) -> Size { @end - @start }
 
 // Lays out empty areas over a region, with equal gaps.
 pub fn spread_evenly(capacity: Size, count: Size) -> List<Area> {
   require count >= 1
+  claim result.size == count and is_tiling(result, capacity)
+  claim every area in result { area.size() == 0 and area.baseline == 0 }
 
-  var areas = List<Area>(), start = 0
-  areas.reserve(count)
-  for index in 0..count {
-    limit = start + even_share(capacity, count, index)
-    areas.push(Area { start, end: start, limit, baseline: 0 })
-    start = limit
+  var areas = List.filled(count, Area { start: 0, end: 0, limit: 0, baseline: 0 })
+  share_evenly(edit areas, capacity)
+  spec planned = areas
+  proof plan_is_ordered(planned, capacity)
+  for index in 1..count {
+    invariant areas.size == count
+    invariant every i in 0..count {
+      areas[i].limit == planned[i].limit and areas[i].baseline == 0 and areas[i].size() == 0
+    }
+
+    invariant every i in 0..index { areas[i].start == target(planned, i) }
+
+    start = areas[index - 1].limit
+    areas[index] = Area { ..areas[index], start, end: start }
   }
 
   areas
 }
 
-// The bytes that no area is using.
-pub fn spare(areas: [Area]) -> Size { areas.sum(area => area.limit - area.end) }
+// The total size of the areas.
+pub fn used(areas: [Area]) -> Int { areas.sum(area => area.size()) }
 
-// Garwick's method. Plans a layout in which the area `growing` has room for `wanted` more bytes.
-// Nine tenths of what's then spare is shared in proportion to growth, and the rest evenly.
+// Garwick's method. Nine tenths of the spare bytes are shared in proportion to growth, and the rest
+// evenly. An area that needs more room should already have the end that it wants.
 //
 // This sets each area's limit, which is where the next one should start, and leaves every start and
 // end for shift.stet to change as it moves the bytes. So the plan needs no table of its own.
-pub fn plan(edit areas: [Area], growing: Size, wanted: Size) {
-  require growing < areas.size, wanted <= spare(areas)
-
-  left_over = spare(areas) - wanted
-  for_growth = left_over * 9 / 10
-
-  var total_growth = 0
-  for index, area in areas {
-    total_growth += growth(area, if index == growing { wanted } else { 0 })
+pub fn plan(edit areas: [Area], capacity: Size) {
+  proved require areas.size >= 1 and areas.sum(area => area.size()) <= capacity
+  claim is_plan(areas, capacity)
+  claim every i, area in areas {
+    area.start == (old areas)[i].start
+      and area.end == (old areas)[i].end
+      and area.baseline == area.size()
   }
 
-  // Until the last loop, limit holds the area's room and not a position. What the shares lose by
-  // rounding down is left to be shared evenly.
-  var for_all = left_over
-  for index, edit area in areas {
-    extra = if index == growing { wanted } else { 0 }
-    share = growth_share(for_growth, growth(area, extra), total_growth)
-    for_all -= share
-    area.baseline = area.size() + extra
-    area.limit = area.baseline + share
+  claim every i in 0..areas.size {
+    every j in 0..areas.size {
+      if growth((old areas)[i]) >= growth((old areas)[j]) {
+        planned_gap(areas, i) + 1 >= planned_gap(areas, j)
+      }
+    }
   }
 
+  for_growth = (capacity - used(areas)) * 9 / 10
+  share_by_growth(edit areas, for_growth)
+  share_evenly(edit areas, capacity - areas[areas.size - 1].limit)
+}
+
+// Plans the areas end to end, with gaps that are their shares of `bytes`, rounded down.
+fn share_by_growth(edit areas: [Area], bytes: Size) {
+  proved require areas.size >= 1 and areas.sum(area => area.size()) + bytes <= 1 << 56
+  claim areas[areas.size - 1].limit <= (old areas).sum(area => area.size()) + bytes
+  claim every i, area in areas {
+    area.start == (old areas)[i].start
+      and area.end == (old areas)[i].end
+      and area.baseline == area.size()
+  }
+
+  claim every i in 0..areas.size { planned_gap(areas, i) >= 0 }
+  claim every i in 0..areas.size {
+    every j in 0..areas.size {
+      if growth((old areas)[i]) >= growth((old areas)[j]) {
+        planned_gap(areas, i) >= planned_gap(areas, j)
+      }
+    }
+  }
+
+  spec before = areas
+  total_growth = areas.sum(area => growth(area))
   var position = 0
+  spec var shared = 0
   for index in 0..areas.size {
-    position += areas[index].limit + even_share(for_all, areas.size, index)
-    areas[index].limit = position
+    invariant position == before[..index].sum(area => area.size()) + shared
+    invariant position == target(areas, index)
+    invariant 0 <= shared <= bytes
+      and shared * total_growth <= bytes * before[..index].sum(area => growth(area))
+    invariant every i in index..areas.size { areas[i] == before[i] }
+    invariant every i in 0..index {
+      areas[i].start == before[i].start
+        and areas[i].end == before[i].end
+        and areas[i].baseline == areas[i].size()
+    }
+
+    invariant every i in 0..index {
+      planned_gap(areas, i) == exact_share(bytes, growth(before[i]), total_growth)
+    }
+
+    edit area = areas[index]
+    share = growth_share(bytes, growth(area), total_growth)
+    spec shared += share
+    proof sum_join(before[..index + 1], before[index + 1..], each => growth(each))
+    prove before[..index + 1].sum(each => growth(each)) <= total_growth
+    prove shared * total_growth <= bytes * total_growth
+    position += area.size() + share
+    area.limit = position
+    area.baseline = area.size()
+  }
+
+  prove every i in 0..areas.size {
+    every j in 0..areas.size {
+      if growth(before[i]) >= growth(before[j]) { planned_gap(areas, i) >= planned_gap(areas, j) }
+    }
+  } by {
+    share_rises(bytes, growth(before[j]), growth(before[i]), total_growth)
   }
 }
 
-// How much an area will have grown since the last repack, once it has `extra` more bytes.
-fn growth(area: Area, extra: Size) -> Size { max(area.size() + extra - area.baseline, 0) }
+// Widens the planned gaps by `bytes` in all. If those don't divide evenly, the first areas get one
+// more each.
+fn share_evenly(edit areas: [Area], bytes: Size) {
+  proved require areas.size >= 1
+  claim every i, area in areas { area == Area { ..(old areas)[i], limit: area.limit } }
+  claim areas[areas.size - 1].limit == (old areas)[areas.size - 1].limit + bytes
+  claim every i in 0..areas.size {
+    0 <= planned_gap(areas, i) - planned_gap(old areas, i) - bytes / areas.size <= 1
+  }
 
-fn growth_share(bytes: Size, grown: Size, total_growth: Size) -> Size {
+  (each, odd) = (bytes / areas.size, bytes % areas.size)
+  var added = 0
+  for index in 0..areas.size {
+    invariant added == index * each + min(index, odd)
+    invariant added == target(areas, index) - target(old areas, index)
+    invariant every i in index..areas.size { areas[i] == (old areas)[i] }
+    invariant every i in 0..index { areas[i] == Area { ..(old areas)[i], limit: areas[i].limit } }
+    invariant every i in 0..index {
+      0 <= planned_gap(areas, i) - planned_gap(old areas, i) - each <= 1
+    }
+
+    added += each + Int(index < odd)
+    areas[index].limit += added
+  }
+}
+
+// How much larger an area is than it was after the last repack.
+fn growth(area: Area) -> Size { max(area.size() - area.baseline, 0) }
+
+fn growth_share(bytes: Size, grown: Size, total_growth: Int) -> Size {
   require grown <= total_growth
+  claim result == exact_share(bytes, grown, total_growth)
+  claim result * total_growth <= bytes * grown
 
   if grown == 0 { 0 } else { bytes.mul_div(grown, total_growth, :floor) else never }
 }
 
-// If the bytes don't divide evenly, the first areas get one more each.
-fn even_share(bytes: Size, count: Size, index: Size) -> Size {
-  require index < count
+// The areas and their gaps cover the region exactly, in order.
+pub spec fn is_tiling(areas: [Area], capacity: Int) -> Bool {
+  areas.size >= 1
+    and areas[areas.size - 1].limit == capacity
+    and (every i, area in areas {
+      area.start == target(areas, i) and area.end <= area.limit <= capacity
+    })
+    and every j in 0..areas.size {
+      every i in 0..j { areas[i].limit <= areas[j].start }
+    }
+}
 
-  bytes / count + Int(index < bytes % count)
+// The limits divide the whole region, and each area would fit below its own.
+pub spec fn is_plan(areas: [Area], capacity: Int) -> Bool {
+  areas.size >= 1
+    and areas[areas.size - 1].limit == capacity
+    and every i in 0..areas.size { planned_gap(areas, i) >= 0 }
+}
+
+// Where an area should start.
+pub spec fn target(areas: [Area], index: Int) -> Int {
+  if 1 <= index <= areas.size { areas[index - 1].limit } else { 0 }
+}
+
+pub spec fn planned_gap(areas: [Area], index: Int) -> Int {
+  areas[index].limit - target(areas, index) - areas[index].size()
+}
+
+spec fn exact_share(bytes: Int, grown: Int, total_growth: Int) -> Int {
+  if total_growth <= 0 { 0 } else { bytes * grown / total_growth }
+}
+
+proof fn share_rises(bytes: Int, less: Int, more: Int, total_growth: Int) {
+  claim if bytes >= 0 and 0 <= less <= more {
+    0 <= exact_share(bytes, less, total_growth) <= exact_share(bytes, more, total_growth)
+  }
+}
+
+pub proof fn plan_is_ordered(areas: [Area], capacity: Int) {
+  require is_plan(areas, capacity)
+  claim every area in areas { area.limit <= capacity }
+  claim every j in 0..areas.size {
+    every i in 0..j { areas[i].limit <= target(areas, j) }
+  }
 }

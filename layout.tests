@@ -11,7 +11,8 @@ fn laid_out(shapes: [(Int, Int, Int)]) -> List<Area> {
 
 fn planned_gaps(shapes: [(Int, Int, Int)], growing: Size, wanted: Size) -> List<Int> {
   var areas = laid_out(shapes), gaps = List<Int>(), start = 0
-  plan(edit areas, growing, wanted)
+  areas[growing].end += wanted
+  plan(edit areas, shapes.sum(shape => shape.1 + shape.2))
   for index, area in areas {
     gaps.push(area.limit - start - shapes[index].1 - if index == growing { wanted } else { 0 })
     start = area.limit

@@ -24,10 +24,8 @@ pub fn shift(edit region: [u8], edit areas: [Area]) -> Size {
 
 // Returns the number of bytes that it copied.
 fn move(edit region: [u8], edit areas: [Area], index: Size, target: Size) -> Size {
-  edit area = areas[index]
-  size = area.size()
-  region.copy_items(area.start, target, size)
-  area.start = target
-  area.end = target + size
+  size = areas[index].size()
+  region.copy_items(areas[index].start, target, size)
+  areas[index] = Area { ..areas[index], start: target, end: target + size }
   size
 }

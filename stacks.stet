@@ -45,7 +45,7 @@ pub fn Memory.capacity(self) -> Size { @region.size }
 pub fn Memory.area_count(self) -> Size { @areas.size }
 
 // The bytes that no area is using. Any area can grow by this much.
-pub fn Memory.spare(self) -> Size { layout.spare(@areas) }
+pub fn Memory.spare(self) -> Size { @capacity() - layout.used(@areas) }
 
 // An area's contents, in place. They can be edited if the memory can.
 pub fn Memory.bytes(self, area: Size) -> edit [u8] {
@@ -170,7 +170,11 @@ fn Memory.repack(edit self, area: Size, wanted: Size) fails Full {
   hint.no_inline()  // It's rare, and would crowd the callers' loops.
   spare = @spare()
   if wanted > spare { fail Full { wanted, spare } }
-  layout.plan(edit @areas, area, wanted)
+
+  // The plan counts the new bytes as part of the area, but they don't exist yet, so aren't moved.
+  @areas[area].end += wanted
+  layout.plan(edit @areas, @region.size)
+  @areas[area].end -= wanted
   @bytes_moved += shift.shift(edit @region, edit @areas)
   @repack_count += 1
 }
