@@ -1,5 +1,5 @@
 // Moves the areas' bytes to their planned places, inside the region itself.
-import ./layout { Area }
+import ./layout { Area, is_plan, is_tiling, target }
 
 // Moves each area so that it starts at the limit of the one before it, and returns how many bytes
 // that moved. The first area always starts at 0.
@@ -8,24 +8,109 @@ import ./layout { Area }
 // only land on one below it that also moves down, so those go first to last. In the same way, those
 // that move up go last to first.
 pub fn shift(edit region: [u8], edit areas: [Area]) -> Size {
+  proved require is_plan(areas, region.size)
+    and areas[0].start == 0
+    and are_apart(areas, region.size)
+  claim is_tiling(areas, region.size) and differ_only_in_place(old areas, areas)
+  claim have_same_bytes(old region, old areas, region, areas)
+  claim result == displaced(old areas, areas)
+
+  // No area is moved twice.
+  claim before move(_, _, moving, _) { move(index: moving) never called }
+
+  spec (first_region, first) = (region, areas)
+  proof layout.plan_is_ordered(areas, region.size)
+
   var moved = 0
   for index in 1..areas.size {
-    target = areas[index - 1].limit
-    if target < areas[index].start { moved += move(edit region, edit areas, index, target) }
+    invariant differ_only_in_place(first, areas) and are_apart(areas, region.size)
+    invariant have_same_bytes(first_region, first, region, areas)
+    invariant every i in 0..index { areas[i].start == min(first[i].start, target(first, i)) }
+    invariant every i in index..areas.size { areas[i].start == first[i].start }
+    invariant moved == displaced(first, areas)
+    invariant every move(_, _, i, _) returned _ { i < index and target(first, i) < first[i].start }
+
+    to = areas[index - 1].limit
+    if to < areas[index].start {
+      spec earlier = areas
+      moved += move(edit region, edit areas, index, to)
+      proof one_more_displaced(first, earlier, areas, index)
+    }
   }
 
   for index in reverse 1..areas.size {
-    target = areas[index - 1].limit
-    if target > areas[index].start { moved += move(edit region, edit areas, index, target) }
+    invariant differ_only_in_place(first, areas) and are_apart(areas, region.size)
+    invariant have_same_bytes(first_region, first, region, areas)
+    invariant every i in 0..index { areas[i].start == min(first[i].start, target(first, i)) }
+    invariant every i in index..areas.size { areas[i].start == target(first, i) }
+    invariant moved == displaced(first, areas)
+    invariant every move(_, _, i, _) returned _ { i >= index or target(first, i) < first[i].start }
+
+    to = areas[index - 1].limit
+    if to > areas[index].start {
+      spec earlier = areas
+      moved += move(edit region, edit areas, index, to)
+      proof one_more_displaced(first, earlier, areas, index)
+    }
   }
 
   moved
 }
 
-// Returns the number of bytes that it copied.
-fn move(edit region: [u8], edit areas: [Area], index: Size, target: Size) -> Size {
+// Moves an area to a place that no other is using, and returns the number of bytes that it copied.
+fn move(edit region: [u8], edit areas: [Area], index: Size, to: Size) -> Size {
+  proved require index < areas.size and are_apart(areas, region.size)
+  proved require to + areas[index].size() <= region.size
+  proved require every i in 0..index { areas[i].end <= to }
+  proved require every i in index + 1..areas.size { to + areas[index].size() <= areas[i].start }
+  claim result == (old areas)[index].size()
+  claim areas
+    == (old areas).with_item_at(index, Area { ..(old areas)[index], start: to, end: to + result })
+  claim have_same_bytes(old region, old areas, region, areas)
+
   size = areas[index].size()
-  region.copy_items(areas[index].start, target, size)
-  areas[index] = Area { ..areas[index], start: target, end: target + size }
+  region.copy_items(areas[index].start, to, size)
+  areas[index] = Area { ..areas[index], start: to, end: to + size }
   size
+}
+
+// The total size of the areas that no longer start where they did.
+pub spec fn displaced(before: [Area], after: [Area]) -> Int {
+  range_list(0, min(before.size, after.size))
+    .sum(i => if before[i].start == after[i].start { 0 } else { before[i].size() })
+}
+
+// The areas' bytes are in order and inside the region, and don't overlap.
+pub spec fn are_apart(areas: [Area], capacity: Int) -> Bool {
+  (every area in areas { area.end <= capacity }) and every j in 0..areas.size {
+    every i in 0..j { areas[i].end <= areas[j].start }
+  }
+}
+
+pub spec fn differ_only_in_place(before: [Area], after: [Area]) -> Bool {
+  after.size == before.size and every i, area in after {
+    area.size() == before[i].size()
+      and area.limit == before[i].limit
+      and area.baseline == before[i].baseline
+  }
+}
+
+pub spec fn have_same_bytes(old_region: [u8], before: [Area], region: [u8], after: [Area]) -> Bool {
+  every i, area in after {
+    region[area.start..area.end] == old_region[before[i].start..before[i].end]
+  }
+}
+
+proof fn one_more_displaced(first: [Area], before: [Area], after: [Area], index: Int) {
+  require before.size == first.size and after.size == first.size and 0 <= index < first.size
+  require before[index].start == first[index].start and after[index].start != first[index].start
+  require every i in 0..first.size { i == index or after[i].start == before[i].start }
+  claim displaced(first, after) == displaced(first, before) + first[index].size()
+
+  sum_differs_at(
+    range_list(0, first.size),
+    index,
+    i => if first[i].start == after[i].start { 0 } else { first[i].size() },
+    i => if first[i].start == before[i].start { 0 } else { first[i].size() },
+  )
 }

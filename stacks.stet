@@ -17,6 +17,8 @@ pub type Memory {
   pub readonly repack_count: Int,  // How many times the memory has been repacked.
   pub readonly bytes_moved: Int,   // How many bytes all those repacks have moved.
 }
+  // No area overlaps another, and every byte is in an area or a gap.
+  claim layout.is_tiling(@areas, @region.size)
 
 // An area was to grow by more bytes than the whole memory has spare. Nothing was changed.
 pub data Full { wanted: Size, spare: Size }
@@ -159,6 +161,8 @@ pub fn Memory.truncate(edit self, area: Size, size: Size) {
 // Makes an area longer, and returns where its new bytes begin in the region. They hold whatever was
 // left there, perhaps by another area, so the caller has to overwrite them all.
 inline fn Memory.lengthen(edit self, area: Size, wanted: Size) -> Size fails Full {
+  require area < @area_count()
+
   if wanted > @gap(area) { @repack(area, wanted) }
   at = @areas[area].end
   @areas[area].end = at + wanted
@@ -167,6 +171,9 @@ inline fn Memory.lengthen(edit self, area: Size, wanted: Size) -> Size fails Ful
 
 // Shares out the gaps again, so that an area has room for `wanted` more bytes.
 fn Memory.repack(edit self, area: Size, wanted: Size) fails Full {
+  require area < @area_count()
+  claim if succeeds { @area_count() == old @area_count() and @gap(area) >= wanted }
+
   hint.no_inline()  // It's rare, and would crowd the callers' loops.
   spare = @spare()
   if wanted > spare { fail Full { wanted, spare } }
