@@ -207,3 +207,24 @@ pub proof fn plan_is_ordered(areas: [Area], capacity: Int) {
     every i in 0..j { areas[i].limit <= target(areas, j) }
   }
 }
+
+// The first `count` areas fit below where the next one starts.
+pub proof fn sizes_fit(areas: [Area], capacity: Int, count: Int) {
+  require is_tiling(areas, capacity), 0 <= count <= areas.size
+  claim 0 <= areas[..count].sum(area => area.size()) <= target(areas, count)
+
+  if count > 0 { sizes_fit(areas, capacity, count - 1) }
+}
+
+// They'd still fit if one of them filled its gap.
+pub proof fn gap_is_spare(areas: [Area], capacity: Int, index: Int, count: Int) {
+  require is_tiling(areas, capacity), 0 <= index < count <= areas.size
+  claim areas[..count].sum(area => area.size()) + areas[index].limit - areas[index].end
+    <= target(areas, count)
+
+  if count == index + 1 {
+    sizes_fit(areas, capacity, index)
+  } else {
+    gap_is_spare(areas, capacity, index, count - 1)
+  }
+}

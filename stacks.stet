@@ -33,6 +33,8 @@ Full is Shown {
 // are for the areas' contents. This is the only call that allocates.
 pub fn Memory.new(capacity: Size, area_count: Size = 12) -> Memory {
   require area_count >= 1
+  claim result.capacity() == capacity and result.area_count() == area_count
+  claim every area in 0..area_count { result.size(area) == 0 }
 
   Memory {
     region: List.filled(capacity, u8(0)),
@@ -47,7 +49,12 @@ pub fn Memory.capacity(self) -> Size { @region.size }
 pub fn Memory.area_count(self) -> Size { @areas.size }
 
 // The bytes that no area is using. Any area can grow by this much.
-pub fn Memory.spare(self) -> Size { @capacity() - layout.used(@areas) }
+pub fn Memory.spare(self) -> Size {
+  claim result == @capacity() - @areas.sum(area => area.end - area.start)
+
+  proof layout.sizes_fit(@areas, @region.size, @areas.size)
+  @capacity() - layout.used(@areas)
+}
 
 // An area's contents, in place. They can be edited if the memory can.
 pub fn Memory.bytes(self, area: Size) -> edit [u8] {
@@ -79,6 +86,10 @@ pub fn Memory.start(self, area: Size) -> Size {
 // Adds a byte to the end of an area.
 pub inline fn Memory.push(edit self, area: Size, byte: u8) fails Full {
   require area < @area_count()
+  claim fails == (1 > old @spare())
+  claim if fails { identical(self, old self) } else { @bytes(area) == old @bytes(area) + [byte] }
+  claim @keeps_other_areas(old self, area)
+  claim never allocates
 
   at = @lengthen(area, 1)
   @region[at] = byte
@@ -87,6 +98,10 @@ pub inline fn Memory.push(edit self, area: Size, byte: u8) fails Full {
 // Adds bytes to the end of an area, or none of them if they don't all fit.
 pub inline fn Memory.extend(edit self, area: Size, bytes: [u8]) fails Full {
   require area < @area_count()
+  claim fails == (bytes.size > old @spare())
+  claim if fails { identical(self, old self) } else { @bytes(area) == old @bytes(area) + bytes }
+  claim @keeps_other_areas(old self, area)
+  claim never allocates
 
   at = @lengthen(area, bytes.size)
   @region[at..at + bytes.size].copy_from(bytes)
@@ -96,6 +111,15 @@ pub inline fn Memory.extend(edit self, area: Size, bytes: [u8]) fails Full {
 // Passing them to extend would copy them to a temporary buffer first, since a repack may move them.
 pub fn Memory.extend_from(edit self, area: Size, source: Size, from: Size, to: Size) fails Full {
   require area < @area_count(), source < @area_count(), from <= to <= @size(source)
+  claim fails == (to - from > old @spare())
+  claim if fails {
+    identical(self, old self)
+  } else {
+    @bytes(area) == old @bytes(area) + (old @bytes(source))[from..to]
+  }
+
+  claim @keeps_other_areas(old self, area)
+  claim never allocates
 
   at = @lengthen(area, to - from)
   @region.copy_items(@areas[source].start + from, at, to - from)
@@ -104,6 +128,15 @@ pub fn Memory.extend_from(edit self, area: Size, source: Size, from: Size, to: S
 // Adds `count` copies of a byte to the end of an area.
 pub fn Memory.grow_by(edit self, area: Size, count: Size, byte: u8) fails Full {
   require area < @area_count()
+  claim fails == (count > old @spare())
+  claim if fails {
+    identical(self, old self)
+  } else {
+    @bytes(area) == old @bytes(area) + range_list(0, count).map(_ => byte)
+  }
+
+  claim @keeps_other_areas(old self, area)
+  claim never allocates
 
   at = @lengthen(area, count)
   @region[at..at + count].fill(byte)
@@ -112,6 +145,15 @@ pub fn Memory.grow_by(edit self, area: Size, count: Size, byte: u8) fails Full {
 // Inserts bytes before position `at` of an area.
 pub fn Memory.insert(edit self, area: Size, at: Size, bytes: [u8]) fails Full {
   require area < @area_count(), at <= @size(area)
+  claim fails == (bytes.size > old @spare())
+  claim if fails {
+    identical(self, old self)
+  } else {
+    @bytes(area) == (old @bytes(area))[..at] + bytes + (old @bytes(area))[at..]
+  }
+
+  claim @keeps_other_areas(old self, area)
+  claim never allocates
 
   old_end = @lengthen(area, bytes.size)
   place = @areas[area].start + at
@@ -122,6 +164,10 @@ pub fn Memory.insert(edit self, area: Size, at: Size, bytes: [u8]) fails Full {
 // Removes an area's last byte and returns it, or returns none if the area is empty.
 pub fn Memory.pop(edit self, area: Size) -> u8? {
   require area < @area_count()
+  claim result == (old @bytes(area)).last()
+  claim @bytes(area) == (old @bytes(area))[..max(old @size(area) - 1, 0)]
+  claim @keeps_other_areas(old self, area)
+  claim never allocates
 
   edit bounds = @areas[area]
   if bounds.end == bounds.start { return none }
@@ -133,6 +179,15 @@ pub fn Memory.pop(edit self, area: Size) -> u8? {
 // has too few, it changes nothing and returns false.
 pub inline fn Memory.pop_into(edit self, area: Size, edit out: [u8]) -> Bool {
   require area < @area_count()
+  claim result == (out.size <= old @size(area))
+  claim if result {
+    @bytes(area) + out == old @bytes(area)
+  } else {
+    identical(self, old self) and out == old out
+  }
+
+  claim @keeps_other_areas(old self, area)
+  claim never allocates
 
   edit bounds = @areas[area]
   if out.size > bounds.size() { return false }
@@ -144,6 +199,9 @@ pub inline fn Memory.pop_into(edit self, area: Size, edit out: [u8]) -> Bool {
 // Removes bytes from..to of an area, and closes up the rest.
 pub fn Memory.remove_range(edit self, area: Size, from: Size, to: Size) {
   require area < @area_count(), from <= to <= @size(area)
+  claim @bytes(area) == (old @bytes(area))[..from] + (old @bytes(area))[to..]
+  claim @keeps_other_areas(old self, area)
+  claim never allocates
 
   edit bounds = @areas[area]
   @region.copy_items(bounds.start + to, bounds.start + from, bounds.size() - to)
@@ -153,6 +211,9 @@ pub fn Memory.remove_range(edit self, area: Size, from: Size, to: Size) {
 // Keeps at most the first `size` bytes of an area.
 pub fn Memory.truncate(edit self, area: Size, size: Size) {
   require area < @area_count()
+  claim @bytes(area) == (old @bytes(area))[..min(size, old @size(area))]
+  claim @keeps_other_areas(old self, area)
+  claim never allocates
 
   edit bounds = @areas[area]
   if size < bounds.size() { bounds.end = bounds.start + size }
@@ -162,7 +223,17 @@ pub fn Memory.truncate(edit self, area: Size, size: Size) {
 // left there, perhaps by another area, so the caller has to overwrite them all.
 inline fn Memory.lengthen(edit self, area: Size, wanted: Size) -> Size fails Full {
   require area < @area_count()
+  claim fails == (wanted > old @spare())
+  claim if fails { identical(self, old self) }
+  claim if succeeds {
+    @size(area) == old @size(area) + wanted
+      and result == @start(area) + old @size(area)
+      and @bytes(area)[..old @size(area)] == old @bytes(area)
+  }
 
+  claim @keeps_other_areas(old self, area)
+
+  proof layout.gap_is_spare(@areas, @region.size, area, @areas.size)
   if wanted > @gap(area) { @repack(area, wanted) }
   at = @areas[area].end
   @areas[area].end = at + wanted
@@ -172,7 +243,9 @@ inline fn Memory.lengthen(edit self, area: Size, wanted: Size) -> Size fails Ful
 // Shares out the gaps again, so that an area has room for `wanted` more bytes.
 fn Memory.repack(edit self, area: Size, wanted: Size) fails Full {
   require area < @area_count()
-  claim if succeeds { @area_count() == old @area_count() and @gap(area) >= wanted }
+  claim fails == (wanted > old @spare())
+  claim if fails { identical(self, old self) } else { @gap(area) >= wanted }
+  claim @keeps_other_areas(old self, area) and @bytes(area) == old @bytes(area)
 
   hint.no_inline()  // It's rare, and would crowd the callers' loops.
   spare = @spare()
@@ -184,4 +257,13 @@ fn Memory.repack(edit self, area: Size, wanted: Size) fails Full {
   @areas[area].end -= wanted
   @bytes_moved += shift.shift(edit @region, edit @areas)
   @repack_count += 1
+}
+
+// The claims above are written in terms of these definitions, which are never compiled.
+
+// Only the given area's contents may differ from what they were.
+pub spec fn Memory.keeps_other_areas(self, before: Memory, area: Int) -> Bool {
+  @capacity() == before.capacity()
+    and @area_count() == before.area_count()
+    and every other in 0..@area_count() { other == area or @bytes(other) == before.bytes(other) }
 }
