@@ -19,6 +19,13 @@ pub type Memory {
 }
   // No area overlaps another, and every byte is in an area or a gap.
   claim layout.is_tiling(@areas, @region.size)
+  claim every pub method except [bytes] {
+    if @repack_count == old @repack_count {
+      @has_same_layout(old self)
+    } else {
+      @is_repack_of(old self)
+    }
+  }
 
 // An area was to grow by more bytes than the whole memory has spare. Nothing was changed.
 pub data Full { wanted: Size, spare: Size }
@@ -34,7 +41,8 @@ Full is Shown {
 pub fn Memory.new(capacity: Size, area_count: Size = 12) -> Memory {
   require area_count >= 1
   claim result.capacity() == capacity and result.area_count() == area_count
-  claim every area in 0..area_count { result.size(area) == 0 }
+  claim every area in 0..area_count { result.size(area) == 0 and result.areas[area].baseline == 0 }
+  claim result.repack_count == 0 and result.bytes_moved == 0
 
   Memory {
     region: List.filled(capacity, u8(0)),
@@ -233,6 +241,12 @@ inline fn Memory.lengthen(edit self, area: Size, wanted: Size) -> Size fails Ful
 
   claim @keeps_other_areas(old self, area)
 
+  claim if succeeds and wanted > old @gap(area) {
+    @is_repack_of(old self)
+  } else {
+    @has_same_layout(old self)
+  }
+
   proof layout.gap_is_spare(@areas, @region.size, area, @areas.size)
   if wanted > @gap(area) { @repack(area, wanted) }
   at = @areas[area].end
@@ -246,6 +260,14 @@ fn Memory.repack(edit self, area: Size, wanted: Size) fails Full {
   claim fails == (wanted > old @spare())
   claim if fails { identical(self, old self) } else { @gap(area) >= wanted }
   claim @keeps_other_areas(old self, area) and @bytes(area) == old @bytes(area)
+  claim if succeeds {
+    @repack_count == old @repack_count + 1
+      and @bytes_moved == old @bytes_moved + shift.displaced(old @areas, @areas)
+      and is_fair(old @areas, @areas.with_item_at(area, Area {
+        ..@areas[area],
+        end: @areas[area].end + wanted,
+      }))
+  }
 
   hint.no_inline()  // It's rare, and would crowd the callers' loops.
   spare = @spare()
@@ -266,4 +288,36 @@ pub spec fn Memory.keeps_other_areas(self, before: Memory, area: Int) -> Bool {
   @capacity() == before.capacity()
     and @area_count() == before.area_count()
     and every other in 0..@area_count() { other == area or @bytes(other) == before.bytes(other) }
+}
+
+// No area has moved, and growth is still measured from the same sizes.
+pub spec fn Memory.has_same_layout(self, before: Memory) -> Bool {
+  @repack_count == before.repack_count
+    and @bytes_moved == before.bytes_moved
+    and @areas.size == before.areas.size
+    and every i, area in @areas {
+      area.start == before.areas[i].start and area.baseline == before.areas[i].baseline
+    }
+}
+
+// There has been one fair repack, which reported the sizes of just the areas that are now
+// elsewhere.
+pub spec fn Memory.is_repack_of(self, before: Memory) -> Bool {
+  @repack_count == before.repack_count + 1
+    and @bytes_moved == before.bytes_moved + shift.displaced(before.areas, @areas)
+    and is_fair(before.areas, @areas)
+}
+
+// An area that grew at least as much as another has a gap that's at most a byte smaller, and growth
+// is measured afresh from here.
+spec fn is_fair(before: [Area], after: [Area]) -> Bool {
+  after.size == before.size
+    and (every area in after { area.baseline == area.size() })
+    and every i, a in after {
+      every j, b in after {
+        if a.size() - before[i].baseline >= b.size() - before[j].baseline {
+          a.limit - a.end + 1 >= b.limit - b.end
+        }
+      }
+    }
 }
