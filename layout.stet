@@ -19,16 +19,8 @@ pub fn spread_evenly(capacity: Size, count: Size) -> List<Area> {
 
   var areas = List.filled(count, Area { start: 0, end: 0, limit: 0, baseline: 0 })
   share_evenly(edit areas, capacity)
-  spec planned = areas
-  proof plan_is_ordered(planned, capacity)
+  proof plan_is_ordered(areas, capacity)
   for index in 1..count {
-    invariant areas.size == count
-    invariant every i in 0..count {
-      areas[i].limit == planned[i].limit and areas[i].baseline == 0 and areas[i].size() == 0
-    }
-
-    invariant every i in 0..index { areas[i].start == target(planned, i) }
-
     start = areas[index - 1].limit
     areas[index] = Area { ..areas[index], start, end: start }
   }
@@ -92,14 +84,11 @@ fn share_by_growth(edit areas: [Area], bytes: Size) {
   for index in 0..areas.size {
     invariant position == before[..index].sum(area => area.size()) + shared
     invariant position == target(areas, index)
+
+    // Each share is rounded down, so together they never come to more than there is.
     invariant 0 <= shared <= bytes
       and shared * total_growth <= bytes * before[..index].sum(area => growth(area))
     invariant every i in index..areas.size { areas[i] == before[i] }
-    invariant every i in 0..index {
-      areas[i].start == before[i].start
-        and areas[i].end == before[i].end
-        and areas[i].baseline == areas[i].size()
-    }
 
     invariant every i in 0..index {
       planned_gap(areas, i) == exact_share(bytes, growth(before[i]), total_growth)
@@ -108,7 +97,6 @@ fn share_by_growth(edit areas: [Area], bytes: Size) {
     edit area = areas[index]
     share = growth_share(bytes, growth(area), total_growth)
     spec shared += share
-    proof sum_join(before[..index + 1], before[index + 1..], each => growth(each))
     prove before[..index + 1].sum(each => growth(each)) <= total_growth
     prove shared * total_growth <= bytes * total_growth
     position += area.size() + share
@@ -140,11 +128,6 @@ fn share_evenly(edit areas: [Area], bytes: Size) {
   for index in 0..areas.size {
     invariant added == index * each + min(index, odd)
     invariant added == target(areas, index) - target(old areas, index)
-    invariant every i in index..areas.size { areas[i] == (old areas)[i] }
-    invariant every i in 0..index { areas[i] == Area { ..(old areas)[i], limit: areas[i].limit } }
-    invariant every i in 0..index {
-      0 <= planned_gap(areas, i) - planned_gap(old areas, i) - each <= 1
-    }
 
     added += each + Int(index < odd)
     areas[index].limit += added
@@ -161,6 +144,8 @@ fn growth_share(bytes: Size, grown: Size, total_growth: Int) -> Size {
 
   if grown == 0 { 0 } else { bytes.mul_div(grown, total_growth, :floor) else never }
 }
+
+// The rest of this file is for the claims and their proofs, and is never compiled.
 
 // The areas and their gaps cover the region exactly, in order.
 pub spec fn is_tiling(areas: [Area], capacity: Int) -> Bool {

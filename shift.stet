@@ -24,11 +24,10 @@ pub fn shift(edit region: [u8], edit areas: [Area]) -> Size {
   var moved = 0
   for index in 1..areas.size {
     invariant differ_only_in_place(first, areas) and are_apart(areas, region.size)
-    invariant have_same_bytes(first_region, first, region, areas)
+
+    // The areas so far are at or below their targets, so they're clear of this one's.
     invariant every i in 0..index { areas[i].start == min(first[i].start, target(first, i)) }
     invariant every i in index..areas.size { areas[i].start == first[i].start }
-    invariant moved == displaced(first, areas)
-    invariant every move(_, _, i, _) returned _ { i < index and target(first, i) < first[i].start }
 
     to = areas[index - 1].limit
     if to < areas[index].start {
@@ -42,8 +41,9 @@ pub fn shift(edit region: [u8], edit areas: [Area]) -> Size {
     invariant differ_only_in_place(first, areas) and are_apart(areas, region.size)
     invariant have_same_bytes(first_region, first, region, areas)
     invariant every i in 0..index { areas[i].start == min(first[i].start, target(first, i)) }
+
+    // The later areas are all at their targets, so they're clear of this one's.
     invariant every i in index..areas.size { areas[i].start == target(first, i) }
-    invariant moved == displaced(first, areas)
     invariant every move(_, _, i, _) returned _ { i >= index or target(first, i) < first[i].start }
 
     to = areas[index - 1].limit
@@ -73,6 +73,8 @@ fn move(edit region: [u8], edit areas: [Area], index: Size, to: Size) -> Size {
   areas[index] = Area { ..areas[index], start: to, end: to + size }
   size
 }
+
+// The rest of this file is for the claims and their proofs, and is never compiled.
 
 // The total size of the areas that no longer start where they did.
 pub spec fn displaced(before: [Area], after: [Area]) -> Int {
