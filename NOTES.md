@@ -15,3 +15,7 @@
 ## Other rules
 - The unit of rounding is one byte.
 - A gap is measured after the request that caused the repack has been met.
+- Bytes that don't divide evenly go to the first areas, one each.
+- The memory is repacked only when an area needs more than its gap. Shrinking never repacks.
+- `bytes_moved` counts repacking alone. It leaves out the bytes being added, and those that `insert` and `remove_range` slide within their own area.
+- The table of areas is kept beside the region, at 32 bytes an area, and doesn't come out of the capacity.
