@@ -1,6 +1,8 @@
 // In a picture, each run of one letter is an area, and a dot is a spare byte. This shifts the areas
 // to the given limits, and returns the new picture and the number of bytes that were moved.
 fn shifted(picture: Str, limits: [Int]) -> (Text, Int) {
+  require can_shift(picture, limits)
+
   var region = copy picture.bytes, areas = List<Area>()
   for index, limit in limits {
     letter = u8('a' + index)
@@ -20,6 +22,20 @@ fn shifted(picture: Str, limits: [Int]) -> (Text, Int) {
   }
 
   (after.utf8_lossy(), moved)
+}
+
+// What shift asks of its callers: the areas are in order and apart, and each fits below its limit.
+fn can_shift(picture: Str, limits: [Int]) -> Bool {
+  var end = 0, previous_limit = 0
+  for index, limit in limits {
+    letter = u8('a' + index)
+    start = picture.bytes.find(letter) else return false
+    size = picture.bytes.count(byte => byte == letter)
+    if start < end or previous_limit + size > limit { return false }
+    (end, previous_limit) = (start + size, limit)
+  }
+
+  picture.starts_with("a") and previous_limit == picture.size and end <= picture.size
 }
 
 test "areas that are in place aren't moved" {
