@@ -6,7 +6,6 @@
 
 pub module
 
-import hint
 import ./layout { Area }
 import ./shift
 
@@ -269,7 +268,6 @@ fn Memory.repack(edit self, area: Size, wanted: Size) fails Full {
       }))
   }
 
-  hint.no_inline()  // It's rare, and would crowd the callers' loops.
   spare = @spare()
   if wanted > spare { fail Full { wanted, spare } }
 
