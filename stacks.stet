@@ -94,6 +94,7 @@ pub fn Memory.start(self, area: Size) -> Size {
 pub inline fn Memory.push(edit self, area: Size, byte: u8) fails Full {
   require area < @area_count()
   claim fails == (1 > old @spare())
+  claim if fails full { full.wanted == 1 and full.spare == old @spare() }
   claim if fails { identical(self, old self) } else { @bytes(area) == old @bytes(area) + [byte] }
   claim @keeps_other_areas(old self, area)
   claim never allocates
@@ -106,6 +107,7 @@ pub inline fn Memory.push(edit self, area: Size, byte: u8) fails Full {
 pub inline fn Memory.extend(edit self, area: Size, bytes: [u8]) fails Full {
   require area < @area_count()
   claim fails == (bytes.size > old @spare())
+  claim if fails full { full.wanted == bytes.size and full.spare == old @spare() }
   claim if fails { identical(self, old self) } else { @bytes(area) == old @bytes(area) + bytes }
   claim @keeps_other_areas(old self, area)
   claim never allocates
@@ -119,6 +121,7 @@ pub inline fn Memory.extend(edit self, area: Size, bytes: [u8]) fails Full {
 pub fn Memory.extend_from(edit self, area: Size, source: Size, from: Size, to: Size) fails Full {
   require area < @area_count(), source < @area_count(), from <= to <= @size(source)
   claim fails == (to - from > old @spare())
+  claim if fails full { full.wanted == to - from and full.spare == old @spare() }
   claim if fails {
     identical(self, old self)
   } else {
@@ -136,6 +139,7 @@ pub fn Memory.extend_from(edit self, area: Size, source: Size, from: Size, to: S
 pub fn Memory.grow_by(edit self, area: Size, count: Size, byte: u8) fails Full {
   require area < @area_count()
   claim fails == (count > old @spare())
+  claim if fails full { full.wanted == count and full.spare == old @spare() }
   claim if fails {
     identical(self, old self)
   } else {
@@ -153,6 +157,7 @@ pub fn Memory.grow_by(edit self, area: Size, count: Size, byte: u8) fails Full {
 pub fn Memory.insert(edit self, area: Size, at: Size, bytes: [u8]) fails Full {
   require area < @area_count(), at <= @size(area)
   claim fails == (bytes.size > old @spare())
+  claim if fails full { full.wanted == bytes.size and full.spare == old @spare() }
   claim if fails {
     identical(self, old self)
   } else {
@@ -231,6 +236,7 @@ pub fn Memory.truncate(edit self, area: Size, size: Size) {
 inline fn Memory.lengthen(edit self, area: Size, wanted: Size) -> Size fails Full {
   require area < @area_count()
   claim fails == (wanted > old @spare())
+  claim if fails full { full.wanted == wanted and full.spare == old @spare() }
   claim if fails { identical(self, old self) }
   claim if succeeds {
     @size(area) == old @size(area) + wanted
@@ -257,6 +263,7 @@ inline fn Memory.lengthen(edit self, area: Size, wanted: Size) -> Size fails Ful
 fn Memory.repack(edit self, area: Size, wanted: Size) fails Full {
   require area < @area_count()
   claim fails == (wanted > old @spare())
+  claim if fails full { full.wanted == wanted and full.spare == old @spare() }
   claim if fails { identical(self, old self) } else { @gap(area) >= wanted }
   claim @keeps_other_areas(old self, area) and @bytes(area) == old @bytes(area)
   claim if succeeds {
