@@ -16,6 +16,20 @@ test "an area's bytes can be edited in place" {
   expect memory.bytes(1) == "bat".bytes
 }
 
+test "edits in place move with their area, and don't touch its neighbors" {
+  var memory = Memory(12, 3)
+  memory.extend(1, "cat")
+  memory.extend(2, "dog")
+  memory.bytes(1)[0] = 'b'
+  memory.extend(0, "123456")
+  expect memory.start(1) == 6 and memory.spare() == 0 and memory.bytes(1) == "bat".bytes
+
+  // With no gaps left, a write past either end would land in another area.
+  memory.bytes(1).fill('x')
+  expect memory.bytes(0) == "123456".bytes and memory.bytes(2) == "dog".bytes
+  expect memory.bytes(1) == "xxx".bytes and memory.repack_count == 1
+}
+
 test "text can be inserted and removed in the middle of an area" {
   var memory = Memory(12, 3)
   memory.extend(1, "y=x")

@@ -14,6 +14,8 @@ type Action =
   | pop_into(u8)
   | remove_range(u8, u8)
   | truncate(u8)
+  | set_byte(u8, u8)
+  | reverse_range(u8, u8)
 
 data Step { area: u8, action: Action }
 
@@ -74,6 +76,16 @@ fn take_step(edit memory: Memory, edit model: Model, step: Step) {
     :truncate(size) => {
       contents.truncate(size)
       memory.truncate(area, size)
+    }
+    :set_byte(pick, byte) => if not contents.is_empty() {
+      at = Int(pick) % contents.size
+      contents[at] = byte
+      memory.bytes(area)[at] = byte
+    }
+    :reverse_range(a, b) => {
+      (from, to) = range_within(contents.size, a, b)
+      contents[from..to].reverse()
+      memory.bytes(area)[from..to].reverse()
     }
   })
 
@@ -156,10 +168,10 @@ test "it agrees with a list for each area" (
 test "it still agrees after a long run with a dozen areas" {
   capacity = each(7, 100, 1000)
   var memory = Memory(capacity), model = Model(capacity, 12), rng = random.new(capacity)
-  for _ in 0..4000 {
+  for _ in 0..5000 {
     [a, b, c] = List.filled_by(3, _ => u8(rng.below(256))) else never
     bytes = List.filled_by(rng.below(capacity / 10 + 3), _ => u8(rng.below(256)))
-    action: Action = match rng.below(9) {
+    action: Action = match rng.below(11) {
       0 => :push(a)
       1 => :extend(bytes)
       2 => :extend_from(a, b, c)
@@ -168,7 +180,9 @@ test "it still agrees after a long run with a dozen areas" {
       5 => :pop
       6 => :pop_into(a % 16)
       7 => :remove_range(a, b)
-      else => :truncate(a % 16)
+      8 => :truncate(a % 16)
+      9 => :set_byte(a, b)
+      else => :reverse_range(a, b)
     }
 
     take_step(edit memory, edit model, Step { area: u8(rng.below(12)), action })
