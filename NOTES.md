@@ -19,3 +19,4 @@
 - The memory is repacked only when an area needs more than its gap. Shrinking never repacks.
 - `bytes_moved` counts repacking alone. It leaves out the bytes being added, and those that `insert` and `remove_range` slide within their own area.
 - The table of areas is kept beside the region, at 32 bytes an area, and doesn't come out of the capacity.
+- `repack_count` and `bytes_moved` never wrap or stop counting. A repack that would take either past 2^63 - 1 panics.

@@ -16,6 +16,7 @@ pub fn spread_evenly(capacity: Size, count: Size) -> List<Area> {
   require count >= 1
   claim result.size == count and is_tiling(result, capacity)
   claim every area in result { area.size() == 0 and area.baseline == 0 }
+  claim never panics
 
   var areas = List.filled(count, Area { start: 0, end: 0, limit: 0, baseline: 0 })
   share_evenly(edit areas, capacity)
@@ -29,7 +30,12 @@ pub fn spread_evenly(capacity: Size, count: Size) -> List<Area> {
 }
 
 // The total size of the areas.
-pub fn used(areas: [Area]) -> Int { areas.sum(area => area.size()) }
+pub fn used(areas: [Area]) -> Int {
+  proved require areas.sum(area => area.size()) <= 1 << 56
+  claim never panics
+
+  areas.sum(area => area.size())
+}
 
 // Garwick's method. Nine tenths of the spare bytes are shared in proportion to growth, and the rest
 // evenly. An area that needs more room should already have the end that it wants.
@@ -38,6 +44,7 @@ pub fn used(areas: [Area]) -> Int { areas.sum(area => area.size()) }
 // end for shift.stet to change as it moves the bytes. So the plan needs no table of its own.
 pub fn plan(edit areas: [Area], capacity: Size) {
   proved require areas.size >= 1 and areas.sum(area => area.size()) <= capacity
+  claim never panics
   claim is_plan(areas, capacity)
   claim every i, area in areas {
     area.start == (old areas)[i].start
@@ -61,6 +68,7 @@ pub fn plan(edit areas: [Area], capacity: Size) {
 // Plans the areas end to end, with gaps that are their shares of `bytes`, rounded down.
 fn share_by_growth(edit areas: [Area], bytes: Size) {
   proved require areas.size >= 1 and areas.sum(area => area.size()) + bytes <= 1 << 56
+  claim never panics
   claim areas[areas.size - 1].limit <= (old areas).sum(area => area.size()) + bytes
   claim every i, area in areas {
     area.start == (old areas)[i].start
@@ -116,7 +124,8 @@ fn share_by_growth(edit areas: [Area], bytes: Size) {
 // Widens the planned gaps by `bytes` in all. If those don't divide evenly, the first areas get one
 // more each.
 fn share_evenly(edit areas: [Area], bytes: Size) {
-  proved require areas.size >= 1
+  proved require areas.size >= 1 and every area in areas { area.limit + bytes <= 1 << 56 }
+  claim never panics
   claim every i, area in areas { area == Area { ..(old areas)[i], limit: area.limit } }
   claim areas[areas.size - 1].limit == (old areas)[areas.size - 1].limit + bytes
   claim every i in 0..areas.size {
@@ -129,6 +138,7 @@ fn share_evenly(edit areas: [Area], bytes: Size) {
     invariant added == index * each + min(index, odd)
     invariant added == target(areas, index) - target(old areas, index)
 
+    prove (index + 1) * each + min(index + 1, odd) <= bytes
     added += each + Int(index < odd)
     areas[index].limit += added
   }

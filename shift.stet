@@ -13,7 +13,8 @@ pub fn shift(edit region: [u8], edit areas: [Area]) -> Size {
     and are_apart(areas, region.size)
   claim is_tiling(areas, region.size) and differ_only_in_place(old areas, areas)
   claim have_same_bytes(old region, old areas, region, areas)
-  claim result == displaced(old areas, areas)
+  claim result == displaced(old areas, areas) and result <= region.size
+  claim never panics
 
   // No area is moved twice.
   claim before move(_, _, moving, _) { move(index: moving) never called }
@@ -24,6 +25,7 @@ pub fn shift(edit region: [u8], edit areas: [Area]) -> Size {
   var moved = 0
   for index in 1..areas.size {
     invariant differ_only_in_place(first, areas) and are_apart(areas, region.size)
+    invariant moved == displaced(first, areas)
 
     // The areas so far are at or below their targets, so they're clear of this one's.
     invariant every i in 0..index { areas[i].start == min(first[i].start, target(first, i)) }
@@ -32,6 +34,7 @@ pub fn shift(edit region: [u8], edit areas: [Area]) -> Size {
     to = areas[index - 1].limit
     if to < areas[index].start {
       spec earlier = areas
+      prove 0 <= moved <= region.size by { displaced_fits(first, areas, region.size, first.size) }
       moved += move(edit region, edit areas, index, to)
       proof one_more_displaced(first, earlier, areas, index)
     }
@@ -39,6 +42,7 @@ pub fn shift(edit region: [u8], edit areas: [Area]) -> Size {
 
   for index in reverse 1..areas.size {
     invariant differ_only_in_place(first, areas) and are_apart(areas, region.size)
+    invariant moved == displaced(first, areas)
     invariant have_same_bytes(first_region, first, region, areas)
     invariant every i in 0..index { areas[i].start == min(first[i].start, target(first, i)) }
 
@@ -49,11 +53,13 @@ pub fn shift(edit region: [u8], edit areas: [Area]) -> Size {
     to = areas[index - 1].limit
     if to > areas[index].start {
       spec earlier = areas
+      prove 0 <= moved <= region.size by { displaced_fits(first, areas, region.size, first.size) }
       moved += move(edit region, edit areas, index, to)
       proof one_more_displaced(first, earlier, areas, index)
     }
   }
 
+  prove 0 <= moved <= region.size by { displaced_fits(first, areas, region.size, first.size) }
   moved
 }
 
@@ -67,6 +73,7 @@ fn move(edit region: [u8], edit areas: [Area], index: Size, to: Size) -> Size {
   claim areas
     == (old areas).with_item_at(index, Area { ..(old areas)[index], start: to, end: to + result })
   claim have_same_bytes(old region, old areas, region, areas)
+  claim never panics
 
   size = areas[index].size()
   region.copy_items(areas[index].start, to, size)
@@ -101,6 +108,17 @@ pub spec fn have_same_bytes(old_region: [u8], before: [Area], region: [u8], afte
   every i, area in after {
     region[area.start..area.end] == old_region[before[i].start..before[i].end]
   }
+}
+
+// The displaced bytes of the first `count` areas all lay below the end of the last of those.
+proof fn displaced_fits(before: [Area], after: [Area], capacity: Int, count: Int) {
+  require are_apart(before, capacity), after.size == before.size, 0 <= count <= before.size
+  claim 0
+    <= range_list(0, count)
+      .sum(i => if before[i].start == after[i].start { 0 } else { before[i].size() })
+    <= if count == 0 { 0 } else { before[count - 1].end }
+
+  if count > 0 { displaced_fits(before, after, capacity, count - 1) }
 }
 
 proof fn one_more_displaced(first: [Area], before: [Area], after: [Area], index: Int) {

@@ -42,6 +42,8 @@ pub fn Memory.new(capacity: Size, area_count: Size = 12) -> Memory {
   claim result.capacity() == capacity and result.area_count() == area_count
   claim every area in 0..area_count { result.size(area) == 0 and result.areas[area].baseline == 0 }
   claim result.repack_count == 0 and result.bytes_moved == 0
+  claim never panics
+  claim terminates
 
   Memory {
     region: List.filled(capacity, u8(0)),

@@ -102,3 +102,18 @@ test "a memory of no bytes takes only empty requests" {
   memory.extend(5, "")
   expect memory.push(5, 1) fails Full { wanted: 1, spare: 0 }
 }
+
+// The two areas take turns at the only spare byte, so every push needs a repack.
+test "the totals stay exact over a long life" {
+  var memory = Memory(4, 3)
+  memory.extend(1, "abc")
+  (repacks, moved) = (memory.repack_count, memory.bytes_moved)
+  for turn in 0..100_000 {
+    area = if turn % 2 == 0 { 2 } else { 0 }
+    memory.push(area, 'x')
+    expect memory.pop(area) == 'x'
+  }
+
+  expect memory.repack_count - repacks == 100_000 and memory.bytes_moved - moved == 300_000
+  expect memory.bytes(1) == "abc".bytes
+}
