@@ -6,6 +6,7 @@
 
 pub module
 
+import cost
 import ./layout { Area }
 import ./shift
 
@@ -99,6 +100,7 @@ pub inline fn Memory.push(edit self, area: Size, byte: u8) fails Full {
   claim if fails full { full.wanted == 1 and full.spare == old @spare() }
   claim if fails { identical(self, old self) } else { @bytes(area) == old @bytes(area) + [byte] }
   claim @keeps_other_areas(old self, area)
+  claim cost.steps() <= @steps_for_room(old self, fails)
   claim never allocates
 
   at = @lengthen(area, 1)
@@ -112,6 +114,7 @@ pub inline fn Memory.extend(edit self, area: Size, bytes: [u8]) fails Full {
   claim if fails full { full.wanted == bytes.size and full.spare == old @spare() }
   claim if fails { identical(self, old self) } else { @bytes(area) == old @bytes(area) + bytes }
   claim @keeps_other_areas(old self, area)
+  claim cost.steps() <= @steps_for_room(old self, fails) + bytes.size / 16
   claim never allocates
 
   at = @lengthen(area, bytes.size)
@@ -131,6 +134,7 @@ pub fn Memory.extend_from(edit self, area: Size, source: Size, from: Size, to: S
   }
 
   claim @keeps_other_areas(old self, area)
+  claim cost.steps() <= @steps_for_room(old self, fails) + (to - from) / 16
   claim never allocates
 
   at = @lengthen(area, to - from)
@@ -149,6 +153,7 @@ pub fn Memory.grow_by(edit self, area: Size, count: Size, byte: u8) fails Full {
   }
 
   claim @keeps_other_areas(old self, area)
+  claim cost.steps() <= @steps_for_room(old self, fails) + count / 16
   claim never allocates
 
   at = @lengthen(area, count)
@@ -167,6 +172,7 @@ pub fn Memory.insert(edit self, area: Size, at: Size, bytes: [u8]) fails Full {
   }
 
   claim @keeps_other_areas(old self, area)
+  claim cost.steps() <= @steps_for_room(old self, fails) + (bytes.size + old @size(area) - at) / 16
   claim never allocates
 
   old_end = @lengthen(area, bytes.size)
@@ -181,6 +187,7 @@ pub fn Memory.pop(edit self, area: Size) -> u8? {
   claim result == (old @bytes(area)).last()
   claim @bytes(area) == (old @bytes(area))[..max(old @size(area) - 1, 0)]
   claim @keeps_other_areas(old self, area)
+  claim cost.steps() <= 0
   claim never allocates
 
   edit bounds = @areas[area]
@@ -201,6 +208,7 @@ pub inline fn Memory.pop_into(edit self, area: Size, edit out: [u8]) -> Bool {
   }
 
   claim @keeps_other_areas(old self, area)
+  claim cost.steps() <= out.size / 16
   claim never allocates
 
   edit bounds = @areas[area]
@@ -215,6 +223,7 @@ pub fn Memory.remove_range(edit self, area: Size, from: Size, to: Size) {
   require area < @area_count(), from <= to <= @size(area)
   claim @bytes(area) == (old @bytes(area))[..from] + (old @bytes(area))[to..]
   claim @keeps_other_areas(old self, area)
+  claim cost.steps() <= (old @size(area) - to) / 16
   claim never allocates
 
   edit bounds = @areas[area]
@@ -227,6 +236,7 @@ pub fn Memory.truncate(edit self, area: Size, size: Size) {
   require area < @area_count()
   claim @bytes(area) == (old @bytes(area))[..min(size, old @size(area))]
   claim @keeps_other_areas(old self, area)
+  claim cost.steps() <= 0
   claim never allocates
 
   edit bounds = @areas[area]
@@ -254,6 +264,8 @@ inline fn Memory.lengthen(edit self, area: Size, wanted: Size) -> Size fails Ful
     @has_same_layout(old self)
   }
 
+  claim cost.steps() <= @steps_for_room(old self, fails)
+
   proof layout.gap_is_spare(@areas, @region.size, area, @areas.size)
   if wanted > @gap(area) { @repack(area, wanted) }
   at = @areas[area].end
@@ -276,6 +288,8 @@ fn Memory.repack(edit self, area: Size, wanted: Size) fails Full {
         end: @areas[area].end + wanted,
       }))
   }
+
+  claim cost.steps() <= @steps_for_room(old self, fails)
 
   spare = @spare()
   if wanted > spare { fail Full { wanted, spare } }
@@ -313,6 +327,14 @@ pub spec fn Memory.is_repack_of(self, before: Memory) -> Bool {
   @repack_count == before.repack_count + 1
     and @bytes_moved == before.bytes_moved + shift.displaced(before.areas, @areas)
     and is_fair(before.areas, @areas)
+}
+
+// The most work that finding room can have taken, where a step is a pass of a loop, or 16 bytes
+// that are copied. It allows for no copying but the bytes that were reported as moved.
+pub spec fn Memory.steps_for_room(self, before: Memory, was_refused: Bool) -> Int {
+  if was_refused { return @area_count() }
+  if @repack_count == before.repack_count { return 0 }
+  7 * @area_count() + (@bytes_moved - before.bytes_moved) / 16
 }
 
 // An area that grew at least as much as another has a gap that's at most a byte smaller, and growth
