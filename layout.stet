@@ -17,6 +17,10 @@ pub fn spread_evenly(capacity: Size, count: Size) -> List<Area> {
   require count >= 1
   claim result.size == count and is_tiling(result, capacity)
   claim every area in result { area.size() == 0 and area.baseline == 0 }
+  claim every i, area in result {
+    area.limit - area.end == capacity / count + Int(i < capacity % count)
+  }
+
   claim never panics
 
   var areas = List.filled(count, Area { start: 0, end: 0, limit: 0, baseline: 0 })
@@ -134,7 +138,8 @@ fn share_evenly(edit areas: [Area], bytes: Size) {
   claim every i, area in areas { area == Area { ..(old areas)[i], limit: area.limit } }
   claim areas[areas.size - 1].limit == (old areas)[areas.size - 1].limit + bytes
   claim every i in 0..areas.size {
-    0 <= planned_gap(areas, i) - planned_gap(old areas, i) - bytes / areas.size <= 1
+    planned_gap(areas, i) - planned_gap(old areas, i)
+      == bytes / areas.size + Int(i < bytes % areas.size)
   }
 
   (each, odd) = (bytes / areas.size, bytes % areas.size)

@@ -27,6 +27,11 @@ pub type Memory {
     }
   }
 
+  // The memory is repacked exactly when an area outgrows its gap.
+  claim every pub method except [bytes] {
+    (@repack_count == old @repack_count) == @fits_layout_of(old self)
+  }
+
 // An area was to grow by more bytes than the whole memory has spare. Nothing was changed.
 pub data Full { wanted: Size, spare: Size }
 
@@ -42,6 +47,10 @@ pub fn Memory.new(capacity: Size, area_count: Size = 12) -> Memory {
   require area_count >= 1
   claim result.capacity() == capacity and result.area_count() == area_count
   claim every area in 0..area_count { result.size(area) == 0 and result.areas[area].baseline == 0 }
+  claim every area in 0..area_count {
+    result.gap(area) == capacity / area_count + Int(area < capacity % area_count)
+  }
+
   claim result.repack_count == 0 and result.bytes_moved == 0
   claim never panics
   claim terminates
@@ -321,6 +330,12 @@ pub spec fn Memory.has_same_layout(self, before: Memory) -> Bool {
     }
 }
 
+// No area has grown by more than the gap that it had.
+spec fn Memory.fits_layout_of(self, before: Memory) -> Bool {
+  @area_count() == before.area_count()
+    and every area in 0..@area_count() { @size(area) <= before.size(area) + before.gap(area) }
+}
+
 // There has been one fair repack, which reported the sizes of just the areas that are now
 // elsewhere.
 pub spec fn Memory.is_repack_of(self, before: Memory) -> Bool {
@@ -338,13 +353,13 @@ pub spec fn Memory.steps_for_room(self, before: Memory, was_refused: Bool) -> In
 }
 
 // An area that grew at least as much as another has a gap that's at most a byte smaller, and growth
-// is measured afresh from here.
+// is measured afresh from here. One that shrank has grown by 0.
 spec fn is_fair(before: [Area], after: [Area]) -> Bool {
   after.size == before.size
     and (every area in after { area.baseline == area.size() })
     and every i, a in after {
       every j, b in after {
-        if a.size() - before[i].baseline >= b.size() - before[j].baseline {
+        if max(a.size() - before[i].baseline, 0) >= max(b.size() - before[j].baseline, 0) {
           a.limit - a.end + 1 >= b.limit - b.end
         }
       }
