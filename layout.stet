@@ -67,9 +67,18 @@ pub fn plan(edit areas: [Area], capacity: Size) {
     }
   }
 
+  claim is_garwicks_split(planned_gaps(areas), (old areas).map(area => area.grown_since(area)))
+
+  spec before = areas
   for_growth = (capacity - used(areas)) * 9 / 10
   share_by_growth(edit areas, for_growth)
   share_evenly(edit areas, capacity - areas[areas.size - 1].limit)
+
+  proof gaps_are_the_rest(before, areas, areas.size)
+  spec growths = before.map(area => area.grown_since(area))
+  prove planned_gaps(areas).sum() * 9 / 10 == for_growth
+  prove growths.sum() == before.sum(area => growth(area))
+  prove every i in 0..areas.size { growths[i] == growth(before[i]) }
 }
 
 // Plans the areas end to end, with gaps that are their shares of `bytes`, rounded down.
@@ -82,6 +91,11 @@ fn share_by_growth(edit areas: [Area], bytes: Size) {
     area.start == (old areas)[i].start
       and area.end == (old areas)[i].end
       and area.baseline == area.size()
+  }
+
+  claim every i in 0..areas.size {
+    planned_gap(areas, i)
+      == exact_share(bytes, growth((old areas)[i]), (old areas).sum(area => growth(area)))
   }
 
   claim every i in 0..areas.size { planned_gap(areas, i) >= 0 }
@@ -195,6 +209,29 @@ pub spec fn planned_gap(areas: [Area], index: Int) -> Int {
   areas[index].limit - target(areas, index) - areas[index].size()
 }
 
+pub spec fn planned_gaps(areas: [Area]) -> [Int] {
+  range_list(0, areas.size).map(i => planned_gap(areas, i))
+}
+
+// How much larger an area is than it was at the repack that `earlier` remembers.
+pub spec fn Area.grown_since(self, earlier: Area) -> Int {
+  max(@end - @start - earlier.baseline, 0)
+}
+
+// Each gap has its share by growth of nine tenths of all the gaps, rounded down. What they have
+// beyond that is equal, except that the first ones may have a byte more. Only one split fits this.
+pub spec fn is_garwicks_split(gaps: [Int], growths: [Int]) -> Bool {
+  for_growth = gaps.sum() * 9 / 10
+  gaps.size == growths.size and every j in 0..gaps.size {
+    every i in 0..j {
+      0
+        <= (gaps[i] - exact_share(for_growth, growths[i], growths.sum()))
+          - (gaps[j] - exact_share(for_growth, growths[j], growths.sum()))
+        <= 1
+    }
+  }
+}
+
 spec fn exact_share(bytes: Int, grown: Int, total_growth: Int) -> Int {
   if total_growth <= 0 { 0 } else { bytes * grown / total_growth }
 }
@@ -211,6 +248,16 @@ pub proof fn plan_is_ordered(areas: [Area], capacity: Int) {
   claim every j in 0..areas.size {
     every i in 0..j { areas[i].limit <= target(areas, j) }
   }
+}
+
+// The first `count` planned gaps are all that those areas leave of the room below the next one.
+proof fn gaps_are_the_rest(before: [Area], areas: [Area], count: Int) {
+  require before.size == areas.size, 0 <= count <= areas.size
+  require every i, area in areas { area.size() == before[i].size() }
+  claim planned_gaps(areas)[..count].sum()
+    == target(areas, count) - before[..count].sum(area => area.size())
+
+  if count > 0 { gaps_are_the_rest(before, areas, count - 1) }
 }
 
 // The first `count` areas fit below where the next one starts.

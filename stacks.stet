@@ -292,11 +292,10 @@ fn Memory.repack(edit self, area: Size, wanted: Size) fails Full {
   claim if succeeds {
     @repack_count == old @repack_count + 1
       and @bytes_moved == old @bytes_moved + shift.displaced(old @areas, @areas)
-      and is_fair(old @areas, @areas.with_item_at(area, Area {
-        ..@areas[area],
-        end: @areas[area].end + wanted,
-      }))
+      and is_fair(old @areas, lengthened(@areas, area, wanted))
   }
+
+  claim if succeeds { follows_growth(old @areas, lengthened(@areas, area, wanted)) }
 
   claim cost.steps() <= @steps_for_room(old self, fails)
 
@@ -305,10 +304,16 @@ fn Memory.repack(edit self, area: Size, wanted: Size) fails Full {
 
   // The plan counts the new bytes as part of the area, but they don't exist yet, so aren't moved.
   @areas[area].end += wanted
+  spec requested = @areas
   layout.plan(edit @areas, @region.size)
+  spec planned = @areas
   @areas[area].end -= wanted
   @bytes_moved += shift.shift(edit @region, edit @areas)
   @repack_count += 1
+
+  spec after = lengthened(@areas, area, wanted)
+  prove gaps(after) == layout.planned_gaps(planned)
+  prove growths(old @areas, after) == requested.map(each => each.grown_since(each))
 }
 
 // The claims above are written in terms of these definitions, which are never compiled.
@@ -342,6 +347,7 @@ pub spec fn Memory.is_repack_of(self, before: Memory) -> Bool {
   @repack_count == before.repack_count + 1
     and @bytes_moved == before.bytes_moved + shift.displaced(before.areas, @areas)
     and is_fair(before.areas, @areas)
+    and follows_growth(before.areas, @areas)
 }
 
 // The most work that finding room can have taken, where a step is a pass of a loop, or 16 bytes
@@ -364,4 +370,20 @@ spec fn is_fair(before: [Area], after: [Area]) -> Bool {
         }
       }
     }
+}
+
+// The gaps are just those that Garwick's method gives for the growth since the last repack.
+spec fn follows_growth(before: [Area], after: [Area]) -> Bool {
+  after.size == before.size and layout.is_garwicks_split(gaps(after), growths(before, after))
+}
+
+spec fn gaps(areas: [Area]) -> [Int] { areas.map(area => area.limit - area.end) }
+
+spec fn growths(before: [Area], after: [Area]) -> [Int] {
+  range_list(0, min(before.size, after.size)).map(i => after[i].grown_since(before[i]))
+}
+
+// The areas as they'll be once one of them has its new bytes.
+spec fn lengthened(areas: [Area], area: Int, wanted: Int) -> [Area] {
+  areas.with_item_at(area, Area { ..areas[area], end: areas[area].end + wanted })
 }
