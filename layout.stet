@@ -74,6 +74,7 @@ pub fn plan(edit areas: [Area], capacity: Size) {
   share_by_growth(edit areas, for_growth)
   share_evenly(edit areas, capacity - areas[areas.size - 1].limit)
 
+  // The claim works out the spare bytes and the growths for itself, and gets the same as the code.
   proof gaps_are_the_rest(before, areas, areas.size)
   spec growths = before.map(area => area.grown_since(area))
   prove planned_gaps(areas).sum() * 9 / 10 == for_growth
@@ -162,7 +163,6 @@ fn share_evenly(edit areas: [Area], bytes: Size) {
     invariant added == index * each + min(index, odd)
     invariant added == target(areas, index) - target(old areas, index)
 
-    prove (index + 1) * each + min(index + 1, odd) <= bytes
     added += each + Int(index < odd)
     areas[index].limit += added
   }

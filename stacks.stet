@@ -10,7 +10,8 @@ import cost
 import ./layout { Area }
 import ./shift
 
-// Areas are numbered from 0. A call panics if it names an area that doesn't exist.
+// Areas are numbered from 0. A call panics if it names an area that doesn't exist. proved.stet
+// shows that valid calls don't, so a new method belongs there too.
 pub type Memory {
   region: List<u8>,
   areas: List<Area>,
@@ -293,9 +294,8 @@ fn Memory.repack(edit self, area: Size, wanted: Size) fails Full {
     @repack_count == old @repack_count + 1
       and @bytes_moved == old @bytes_moved + shift.displaced(old @areas, @areas)
       and is_fair(old @areas, lengthened(@areas, area, wanted))
+      and follows_growth(old @areas, lengthened(@areas, area, wanted))
   }
-
-  claim if succeeds { follows_growth(old @areas, lengthened(@areas, area, wanted)) }
 
   claim cost.steps() <= @steps_for_room(old self, fails)
 
@@ -311,6 +311,7 @@ fn Memory.repack(edit self, area: Size, wanted: Size) fails Full {
   @bytes_moved += shift.shift(edit @region, edit @areas)
   @repack_count += 1
 
+  // The shift left the gaps as they were planned.
   spec after = lengthened(@areas, area, wanted)
   prove gaps(after) == layout.planned_gaps(planned)
   prove growths(old @areas, after) == requested.map(each => each.grown_since(each))
@@ -351,7 +352,8 @@ pub spec fn Memory.is_repack_of(self, before: Memory) -> Bool {
 }
 
 // The most work that finding room can have taken, where a step is a pass of a loop, or 16 bytes
-// that are copied. It allows for no copying but the bytes that were reported as moved.
+// that are copied. A repack makes seven passes over the areas, and this allows for no copying but
+// the bytes that were reported as moved.
 pub spec fn Memory.steps_for_room(self, before: Memory, was_refused: Bool) -> Int {
   if was_refused { return @area_count() }
   if @repack_count == before.repack_count { return 0 }
