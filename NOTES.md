@@ -5,7 +5,7 @@
 - SPEC.md doesn't define recent growth. We take it to be how much larger an area is than at the last repack, counting the request that caused this one. So an area that shrank, or that grew and shrank back, has grown by 0.
 
 ## Rules that must always hold
-1. I'm refused room only when the whole memory has too few spare bytes, and a refusal changes nothing.
+1. A request that fits is met. I'm refused room only when the whole memory has too few spare bytes, and a refusal changes nothing and tells me how many I wanted and how many are spare.
 2. My bytes stay as I left them, in one piece, whatever the other areas do and however often the memory is repacked.
 3. A repack moves each area at most once.
 4. An area that grew more never gets a smaller gap, apart from one byte of rounding.

@@ -48,15 +48,23 @@ demo/main.stet draws a calculator's memory as it fills. Build it with `stet buil
 A push and its pop take about 3 ns together, much as a separate List for each area would (bench/main.stet). Repacks come faster as the memory nears full: filling 32 KiB a byte at a time took 1 repack to reach 90%, and 35 to reach the last byte, which moved 18 times the memory's size in all.
 
 ## What's proved
-These hold for any capacity and any number of areas, in every call that returns or fails.
-- Growth is refused exactly when the whole memory has too few spare bytes, and a refusal changes nothing.
+These hold for any capacity and any number of areas. They're claimed in stacks.stet and proved.stet.
+- A request that fits is met. Growth is refused exactly when the whole memory has too few spare bytes. A refusal changes nothing, and its `Full` has the number of bytes that were wanted and the number that are spare.
+- No call in the table panics or runs forever, if its areas and positions exist.
 - Each call changes its area's contents just as the table says, and leaves every other area's as they were, whether or not it repacks. Areas never overlap.
-- A call repacks at most once, and a repack moves each area at most once.
-- After a repack, an area that grew at least as much as another has a gap that's at most one byte smaller.
-- `bytes_moved` rises by exactly the bytes held by the areas that a repack put somewhere else.
-- None of the calls that add or remove bytes allocates, even when it repacks.
+- Writing to an area through `bytes` changes just the bytes that were written, and they survive later repacks like any others.
+- `start`, `size` and `gap` account for the whole region, with each area beginning where the last one's gap ends. The first gaps are equal, apart from odd bytes, which go to the first areas.
+- A call repacks exactly when its area outgrows its gap and the request fits, and then only once.
+- A repack moves each area at most once. `bytes_moved` rises by exactly the bytes held by the areas that it put somewhere else, and a call copies no more than those and the bytes that it adds, pops or slides.
+- A repack shares nine tenths of the spare bytes in proportion to growth, rounding down, and the rest evenly. So an area that grew at least as much as another has a gap that's at most one byte smaller.
+- Once the memory is made, no call in the table allocates, even when it repacks.
+
+### Where the proofs stop
+- The proof that a call doesn't panic supposes that the totals have room: `repack_count` is below 2^63 - 1, and `bytes_moved` is at least the capacity below that. A total that overflows panics. So does making a memory that's too large for the machine.
+- The limit on copying is proved in Stet's model of work, which counts each copy in whole units of 16 bytes. So it rules out extra copies of a large area, but could miss them for an area of a few bytes.
+- Edits through `bytes` are proved for writing one byte and for overwriting the whole area.
 
 ## What's only tested or checked
-The tests run the package beside a plain list for each area. Only they check that the split is nine tenths and one tenth, that the first gaps are equal, and edits made through `bytes`.
+That an area or a position exists is checked on every call. Some checks on indexes and overflow also stay in the built code, and Stet lists them as unproved guards when you add the package. Apart from those on the two totals, the proofs show that a valid call can't fail them.
 
-It isn't proved that a valid call never panics or always ends. Some checks on indexes and overflow stay in the built code, where only a bug here or a total of 2^63 moved bytes could fail one.
+The wording of `Full`'s message, other ways to edit through `bytes` (such as `reverse` and `fill`) and the demo are only tested. The tests also run every call beside a plain list for each area, and take one memory through 100,000 repacks.
