@@ -55,16 +55,18 @@ These hold for any capacity and any number of areas. They're claimed in stacks.s
 - Writing to an area through `bytes` changes just the bytes that were written, and they survive later repacks like any others.
 - `start`, `size` and `gap` account for the whole region, with each area beginning where the last one's gap ends. The first gaps are equal, apart from odd bytes, which go to the first areas.
 - A call repacks exactly when its area outgrows its gap and the request fits, and then only once.
-- A repack moves each area at most once. `bytes_moved` rises by exactly the bytes held by the areas that it put somewhere else, and a call copies no more than those and the bytes that it adds, pops or slides.
+- A repack asks for each area to be moved at most once, and `bytes_moved` rises by exactly the bytes held by the areas that it put somewhere else.
 - A repack shares nine tenths of the spare bytes in proportion to growth, rounding down, and the rest evenly. So an area that grew at least as much as another has a gap that's at most one byte smaller.
 - Once the memory is made, no call in the table allocates, even when it repacks.
 
 ### Where the proofs stop
 - The proof that a call doesn't panic supposes that the totals have room: `repack_count` is below 2^63 - 1, and `bytes_moved` is at least the capacity below that. A total that overflows panics. So does making a memory that's too large for the machine.
-- The limit on copying is proved in Stet's model of work, which counts each copy in whole units of 16 bytes. So it rules out extra copies of a large area, but could miss them for an area of a few bytes.
+- The proofs count calls of the function that moves an area, and can't see the copies themselves. That it copies the area only once, and that nothing else copies more than it should, is only tested.
 - Edits through `bytes` are proved for writing one byte and for overwriting the whole area.
 
 ## What's only tested or checked
 That an area or a position exists is checked on every call. Some checks on indexes and overflow also stay in the built code, and Stet lists them as unproved guards when you add the package. Apart from those on the two totals, the proofs show that a valid call can't fail them.
+
+test/copies.sh measures the work of each call that adds or removes bytes, including repacks that move areas up, down and both ways, and checks that it matches `bytes_moved` plus the bytes that the call adds, pops or slides. It uses areas of 3 MiB, so it would miss an extra copy that's only made for small ones.
 
 The wording of `Full`'s message, other ways to edit through `bytes` (such as `reverse` and `fill`) and the demo are only tested. The tests also run every call beside a plain list for each area, and take one memory through 100,000 repacks.

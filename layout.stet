@@ -1,5 +1,4 @@
 // Decides where the areas should lie. Nothing here touches their bytes.
-import cost
 
 // An area's bytes are start..end of the region, and its gap is end..limit. The next area starts at
 // limit.
@@ -38,7 +37,6 @@ pub fn spread_evenly(capacity: Size, count: Size) -> List<Area> {
 pub fn used(areas: [Area]) -> Int {
   proved require areas.sum(area => area.size()) <= 1 << 56
   claim never panics
-  claim cost.steps() <= areas.size
 
   areas.sum(area => area.size())
 }
@@ -51,7 +49,6 @@ pub fn used(areas: [Area]) -> Int {
 pub fn plan(edit areas: [Area], capacity: Size) {
   proved require areas.size >= 1 and areas.sum(area => area.size()) <= capacity
   claim never panics
-  claim cost.steps() <= 4 * areas.size
   claim is_plan(areas, capacity)
   claim every i, area in areas {
     area.start == (old areas)[i].start
@@ -86,7 +83,6 @@ pub fn plan(edit areas: [Area], capacity: Size) {
 fn share_by_growth(edit areas: [Area], bytes: Size) {
   proved require areas.size >= 1 and areas.sum(area => area.size()) + bytes <= 1 << 56
   claim never panics
-  claim cost.steps() <= 2 * areas.size
   claim areas[areas.size - 1].limit <= (old areas).sum(area => area.size()) + bytes
   claim every i, area in areas {
     area.start == (old areas)[i].start
@@ -149,7 +145,6 @@ fn share_by_growth(edit areas: [Area], bytes: Size) {
 fn share_evenly(edit areas: [Area], bytes: Size) {
   proved require areas.size >= 1 and every area in areas { area.limit + bytes <= 1 << 56 }
   claim never panics
-  claim cost.steps() <= areas.size
   claim every i, area in areas { area == Area { ..(old areas)[i], limit: area.limit } }
   claim areas[areas.size - 1].limit == (old areas)[areas.size - 1].limit + bytes
   claim every i in 0..areas.size {

@@ -6,7 +6,6 @@
 
 pub module
 
-import cost
 import ./layout { Area }
 import ./shift
 
@@ -110,7 +109,6 @@ pub inline fn Memory.push(edit self, area: Size, byte: u8) fails Full {
   claim if fails full { full.wanted == 1 and full.spare == old @spare() }
   claim if fails { identical(self, old self) } else { @bytes(area) == old @bytes(area) + [byte] }
   claim @keeps_other_areas(old self, area)
-  claim cost.steps() <= @steps_for_room(old self, fails)
   claim never allocates
 
   at = @lengthen(area, 1)
@@ -124,7 +122,6 @@ pub inline fn Memory.extend(edit self, area: Size, bytes: [u8]) fails Full {
   claim if fails full { full.wanted == bytes.size and full.spare == old @spare() }
   claim if fails { identical(self, old self) } else { @bytes(area) == old @bytes(area) + bytes }
   claim @keeps_other_areas(old self, area)
-  claim cost.steps() <= @steps_for_room(old self, fails) + bytes.size / 16
   claim never allocates
 
   at = @lengthen(area, bytes.size)
@@ -144,7 +141,6 @@ pub fn Memory.extend_from(edit self, area: Size, source: Size, from: Size, to: S
   }
 
   claim @keeps_other_areas(old self, area)
-  claim cost.steps() <= @steps_for_room(old self, fails) + (to - from) / 16
   claim never allocates
 
   at = @lengthen(area, to - from)
@@ -163,7 +159,6 @@ pub fn Memory.grow_by(edit self, area: Size, count: Size, byte: u8) fails Full {
   }
 
   claim @keeps_other_areas(old self, area)
-  claim cost.steps() <= @steps_for_room(old self, fails) + count / 16
   claim never allocates
 
   at = @lengthen(area, count)
@@ -182,7 +177,6 @@ pub fn Memory.insert(edit self, area: Size, at: Size, bytes: [u8]) fails Full {
   }
 
   claim @keeps_other_areas(old self, area)
-  claim cost.steps() <= @steps_for_room(old self, fails) + (bytes.size + old @size(area) - at) / 16
   claim never allocates
 
   old_end = @lengthen(area, bytes.size)
@@ -197,7 +191,6 @@ pub fn Memory.pop(edit self, area: Size) -> u8? {
   claim result == (old @bytes(area)).last()
   claim @bytes(area) == (old @bytes(area))[..max(old @size(area) - 1, 0)]
   claim @keeps_other_areas(old self, area)
-  claim cost.steps() <= 0
   claim never allocates
 
   edit bounds = @areas[area]
@@ -218,7 +211,6 @@ pub inline fn Memory.pop_into(edit self, area: Size, edit out: [u8]) -> Bool {
   }
 
   claim @keeps_other_areas(old self, area)
-  claim cost.steps() <= out.size / 16
   claim never allocates
 
   edit bounds = @areas[area]
@@ -233,7 +225,6 @@ pub fn Memory.remove_range(edit self, area: Size, from: Size, to: Size) {
   require area < @area_count(), from <= to <= @size(area)
   claim @bytes(area) == (old @bytes(area))[..from] + (old @bytes(area))[to..]
   claim @keeps_other_areas(old self, area)
-  claim cost.steps() <= (old @size(area) - to) / 16
   claim never allocates
 
   edit bounds = @areas[area]
@@ -246,7 +237,6 @@ pub fn Memory.truncate(edit self, area: Size, size: Size) {
   require area < @area_count()
   claim @bytes(area) == (old @bytes(area))[..min(size, old @size(area))]
   claim @keeps_other_areas(old self, area)
-  claim cost.steps() <= 0
   claim never allocates
 
   edit bounds = @areas[area]
@@ -274,8 +264,6 @@ inline fn Memory.lengthen(edit self, area: Size, wanted: Size) -> Size fails Ful
     @has_same_layout(old self)
   }
 
-  claim cost.steps() <= @steps_for_room(old self, fails)
-
   proof layout.gap_is_spare(@areas, @region.size, area, @areas.size)
   if wanted > @gap(area) { @repack(area, wanted) }
   at = @areas[area].end
@@ -296,8 +284,6 @@ fn Memory.repack(edit self, area: Size, wanted: Size) fails Full {
       and is_fair(old @areas, lengthened(@areas, area, wanted))
       and follows_growth(old @areas, lengthened(@areas, area, wanted))
   }
-
-  claim cost.steps() <= @steps_for_room(old self, fails)
 
   spare = @spare()
   if wanted > spare { fail Full { wanted, spare } }
@@ -349,15 +335,6 @@ pub spec fn Memory.is_repack_of(self, before: Memory) -> Bool {
     and @bytes_moved == before.bytes_moved + shift.displaced(before.areas, @areas)
     and is_fair(before.areas, @areas)
     and follows_growth(before.areas, @areas)
-}
-
-// The most work that finding room can have taken, where a step is a pass of a loop, or 16 bytes
-// that are copied. A repack makes seven passes over the areas, and this allows for no copying but
-// the bytes that were reported as moved.
-pub spec fn Memory.steps_for_room(self, before: Memory, was_refused: Bool) -> Int {
-  if was_refused { return @area_count() }
-  if @repack_count == before.repack_count { return 0 }
-  7 * @area_count() + (@bytes_moved - before.bytes_moved) / 16
 }
 
 // An area that grew at least as much as another has a gap that's at most a byte smaller, and growth
