@@ -48,7 +48,7 @@ demo/main.stet draws a calculator's memory as it fills. Build it with `stet buil
 A push and its pop take about 3 ns together, much as a separate List for each area would (bench/main.stet). Repacks come faster as the memory nears full: filling 32 KiB a byte at a time took 1 repack to reach 90%, and 35 to reach the last byte, which moved 18 times the memory's size in all.
 
 ## What's proved
-These hold for any capacity and any number of areas. They're claimed in stacks.stet and proved.stet.
+These hold for any capacity and any number of areas from 1 up. They're claimed in stacks.stet and proved.stet.
 - A request that fits is met. Growth is refused exactly when the whole memory has too few spare bytes. A refusal changes nothing, and its `Full` has the number of bytes that were wanted and the number that are spare.
 - No call in the table panics or runs forever, if its areas and positions exist.
 - Each call changes its area's contents just as the table says, and leaves every other area's as they were, whether or not it repacks. Areas never overlap.
