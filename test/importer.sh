@@ -25,3 +25,26 @@ readme_block stet | prove_strictly
 stet build
 tmp/main > printed
 readme_block text | diff - printed
+
+# However many areas a memory is made with, a caller still knows that they exist after any call,
+# even one that's refused. Each call names a later area, so that it can't learn this from the
+# `require` of the one before.
+prove_strictly <<'END'
+import local/stacks { Memory }
+
+fn main() {
+  count = 15 + Env.args().size % 100
+  var memory = Memory(64, count), out = [u8(0); 2]
+  memory.push(1, 'a') catch _ {}
+  memory.extend(2, "bc") catch _ {}
+  memory.extend_from(3, 4, 0, memory.size(4)) catch _ {}
+  memory.grow_by(5, 99, 0) catch _ {}
+  memory.insert(6, 0, "d") catch _ {}
+  _ = memory.pop(7)
+  _ = memory.pop_into(8, edit out)
+  memory.remove_range(9, 0, memory.size(9))
+  memory.truncate(10, 0)
+  memory.bytes(11).fill(0)
+  Console.print("{memory.size(12)} {memory.gap(13)} {memory.start(count - 1)}")
+}
+END
