@@ -14,7 +14,11 @@ pub fn Area.size(self) -> Size { @end - @start }
 // Lays out empty areas over a region, with equal gaps.
 pub fn spread_evenly(capacity: Size, count: Size) -> List<Area> {
   require count >= 1
-  claim result.size == count and is_tiling(result, capacity)
+
+  // This is a claim of its own so that it's quick to prove. Otherwise a program that imports the
+  // package can't show that the areas it names exist.
+  claim result.size == count
+  claim is_tiling(result, capacity)
   claim every area in result { area.size() == 0 and area.baseline == 0 }
   claim every i, area in result {
     area.limit - area.end == capacity / count + Int(i < capacity % count)
