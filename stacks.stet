@@ -32,6 +32,11 @@ pub type Memory {
     (@repack_count == old @repack_count) == @fits_layout_of(old self)
   }
 
+  // No call moves an area twice, whether through shift or by another route.
+  claim every pub method except [bytes] {
+    before shift.move(_, _, moving, _) { shift.move(index: moving) never called }
+  }
+
 // An area was to grow by more bytes than the whole memory has spare. Nothing was changed.
 pub data Full { wanted: Size, spare: Size }
 
