@@ -15,7 +15,7 @@ pub type Change =
   | truncate(Size)
 
 // A request that fits is met, and one that doesn't is refused. Nothing else can happen, since no
-// call panics or runs forever.
+// call panics, runs forever or needs more memory.
 //
 // The methods' own claims are only about calls that end well, and the ones that repack can't say
 // `never panics`, since nothing stops their totals from overflowing in the end.
@@ -26,6 +26,7 @@ pub fn make_change(edit memory: Memory, area: Size, take change: Change) {
   claim fails == (bytes_wanted(old change) > old memory.spare())
   claim never panics
   claim terminates
+  claim never allocates
 
   match take change {
     :push(byte) => memory.push(area, byte)

@@ -10,7 +10,7 @@ import ./layout { Area }
 import ./shift
 
 // Areas are numbered from 0. A call panics if it names an area that doesn't exist. proved.stet
-// shows that valid calls don't, so a new method belongs there too.
+// shows that valid calls don't, and test/methods.sh checks that a new method is there too.
 pub type Memory {
   region: List<u8>,
   areas: List<Area>,
