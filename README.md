@@ -45,7 +45,9 @@ A call that adds bytes fails with `Full` if they don't fit. An area or a positio
 demo/main.stet draws a calculator's memory as it fills. Build it with `stet build demo/main.stet -o tmp/demo`, and run tmp/demo.
 
 ## Speed
-A push and its pop take about 3 ns together, much as a separate List for each area would (bench/main.stet). Repacks come faster as the memory nears full: filling 32 KiB a byte at a time took 1 repack to reach 90%, and 35 to reach the last byte, which moved 18 times the memory's size in all.
+A push and its pop take about 3 ns together, much as a separate List for each area would (bench/main.stet). Repacks come faster as the memory nears full: filling 32 KiB a byte at a time took 1 repack to reach 90%, and 35 to reach the last byte, which moved 18 times the memory's size in all. With 1,000 areas in place of 12, the same fill took 3,558 repacks.
+
+An area that hasn't grown since the last repack keeps a gap of only about 1/120 of the spare bytes, if there are 12 areas. So two areas that take turns to hold something larger than that can cause a repack at every turn, even with half the memory spare. Keep such short-lived values in one area.
 
 ## What's proved
 These hold for any capacity and any number of areas from 1 up. They're claimed in stacks.stet and proved.stet.
@@ -55,18 +57,19 @@ These hold for any capacity and any number of areas from 1 up. They're claimed i
 - Writing to an area through `bytes` changes just the bytes that were written, and they survive later repacks like any others.
 - `start`, `size` and `gap` account for the whole region, with each area beginning where the last one's gap ends. The first gaps are equal, apart from odd bytes, which go to the first areas.
 - A call repacks exactly when its area outgrows its gap and the request fits, and then only once.
-- A repack asks for each area to be moved at most once, and `bytes_moved` rises by exactly the bytes held by the areas that it put somewhere else.
+- A call that repacks asks for each area to be moved at most once, and `bytes_moved` rises by exactly the bytes held by the areas that it put somewhere else.
 - A repack shares nine tenths of the spare bytes in proportion to growth, rounding down, and the rest evenly. So an area that grew at least as much as another has a gap that's at most one byte smaller.
 - Once the memory is made, no call in the table allocates, even when it repacks.
 
 ### Where the proofs stop
-- The proof that a call doesn't panic supposes that the totals have room: `repack_count` is below 2^63 - 1, and `bytes_moved` is at least the capacity below that. A total that overflows panics. So does making a memory that's too large for the machine.
+- The proof that a call doesn't panic supposes that the totals have room: `repack_count` is below 2^63 - 1, and `bytes_moved` is at least the capacity below that. A total that overflows panics.
+- Making a memory that's too large for the machine stops the program as out of memory. It doesn't fail with `Full`.
 - The proofs count calls of the function that moves an area, and can't see the copies themselves. That it copies the area only once, and that nothing else copies more than it should, is only tested.
 - Edits through `bytes` are proved for writing one byte and for overwriting the whole area.
 
 ## What's only tested or checked
-That an area or a position exists is checked on every call. Some checks on indexes and overflow also stay in the built code, and Stet lists them as unproved guards when you add the package. Apart from those on the two totals, the proofs show that a valid call can't fail them.
+That an area or a position exists is checked on every call. Some checks on indexes and overflow also stay in the built code, and Stet lists them as unproved guards when you add the package. Apart from those on the two totals, the proofs show that a valid call can't fail them. A program that adds the package can say `must only panic explicitly`, which test/importer.sh tries with the example above, but not `must not panic`.
 
-test/copies.sh measures the work of each call that adds or removes bytes, including repacks that move areas up, down and both ways, and checks that it matches `bytes_moved` plus the bytes that the call adds, pops or slides. It uses areas of 3 MiB, so it would miss an extra copy that's only made for small ones.
+test/copies.sh measures the work of each call that adds or removes bytes, including repacks that move areas up, down and both ways, and checks that it matches `bytes_moved` plus the bytes that the call adds, pops or slides. It uses areas of 3 MiB and of 6 KiB. It can't see a copy of less than 2 KiB, so nothing would catch an extra one that's only made for areas that small.
 
 The wording of `Full`'s message, other ways to edit through `bytes` (such as `reverse` and `fill`) and the demo are only tested. The tests also run every call beside a plain list for each area, and take one memory through 100,000 repacks.
