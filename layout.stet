@@ -1,15 +1,19 @@
 // Decides where the areas should lie. Nothing here touches their bytes.
 
-// An area's bytes are start..end of the region, and its gap is end..limit. The next area starts at
-// limit.
+// An area's bytes are start..end of the region. Any unused reserve comes next, and then its gap,
+// which ends at limit. The next area starts there.
 pub data Area {
   start: Size,
   end: Size,
   limit: Size,
-  baseline: Size,  // Its size after the last repack, from which its growth is measured.
+  baseline: Size,     // Its size after the last repack, from which its growth is measured.
+  reserve: Size = 0,  // A size that it can always grow to.
 } where start <= end
 
 pub fn Area.size(self) -> Size { @end - @start }
+
+// The bytes that no other area can have.
+pub fn Area.occupied(self) -> Size { max(@size(), @reserve) }
 
 // Lays out empty areas over a region, with equal gaps.
 pub fn spread_evenly(capacity: Size, count: Size) -> List<Area> {
@@ -19,7 +23,10 @@ pub fn spread_evenly(capacity: Size, count: Size) -> List<Area> {
   // package can't show that the areas it names exist.
   claim result.size == count
   claim is_tiling(result, capacity)
-  claim every area in result { area.size() == 0 and area.baseline == 0 }
+  claim every area in result {
+    area.size() == 0 and area.baseline == 0 and area.reserve == 0
+  }
+
   claim every i, area in result {
     area.limit - area.end == capacity / count + Int(i < capacity % count)
   }
@@ -37,26 +44,27 @@ pub fn spread_evenly(capacity: Size, count: Size) -> List<Area> {
   areas
 }
 
-// The total size of the areas.
+// The total that the areas occupy.
 pub fn used(areas: [Area]) -> Int {
-  proved require areas.sum(area => area.size()) <= 1 << 56
+  proved require areas.sum(area => area.occupied()) <= 1 << 56
   claim never panics
 
-  areas.sum(area => area.size())
+  areas.sum(area => area.occupied())
 }
 
 // Garwick's method. Nine tenths of the spare bytes are shared in proportion to growth, and the rest
-// evenly. An area that needs more room should already have the end that it wants.
+// evenly. An area that needs more room should already have the end or the reserve that it wants.
 //
 // This sets each area's limit, which is where the next one should start, and leaves every start and
 // end for shift.stet to change as it moves the bytes. So the plan needs no table of its own.
 pub fn plan(edit areas: [Area], capacity: Size) {
-  proved require areas.size >= 1 and areas.sum(area => area.size()) <= capacity
+  proved require areas.size >= 1 and areas.sum(area => area.occupied()) <= capacity
   claim never panics
   claim is_plan(areas, capacity)
   claim every i, area in areas {
     area.start == (old areas)[i].start
       and area.end == (old areas)[i].end
+      and area.reserve == (old areas)[i].reserve
       and area.baseline == area.size()
   }
 
@@ -85,12 +93,13 @@ pub fn plan(edit areas: [Area], capacity: Size) {
 
 // Plans the areas end to end, with gaps that are their shares of `bytes`, rounded down.
 fn share_by_growth(edit areas: [Area], bytes: Size) {
-  proved require areas.size >= 1 and areas.sum(area => area.size()) + bytes <= 1 << 56
+  proved require areas.size >= 1 and areas.sum(area => area.occupied()) + bytes <= 1 << 56
   claim never panics
-  claim areas[areas.size - 1].limit <= (old areas).sum(area => area.size()) + bytes
+  claim areas[areas.size - 1].limit <= (old areas).sum(area => area.occupied()) + bytes
   claim every i, area in areas {
     area.start == (old areas)[i].start
       and area.end == (old areas)[i].end
+      and area.reserve == (old areas)[i].reserve
       and area.baseline == area.size()
   }
 
@@ -113,7 +122,7 @@ fn share_by_growth(edit areas: [Area], bytes: Size) {
   var position = 0
   spec var shared = 0
   for index in 0..areas.size {
-    invariant position == before[..index].sum(area => area.size()) + shared
+    invariant position == before[..index].sum(area => area.occupied()) + shared
     invariant position == target(areas, index)
 
     // Each share is rounded down, so together they never come to more than there is.
@@ -130,7 +139,7 @@ fn share_by_growth(edit areas: [Area], bytes: Size) {
     spec shared += share
     prove before[..index + 1].sum(each => growth(each)) <= total_growth
     prove shared * total_growth <= bytes * total_growth
-    position += area.size() + share
+    position += area.occupied() + share
     area.limit = position
     area.baseline = area.size()
   }
@@ -167,8 +176,8 @@ fn share_evenly(edit areas: [Area], bytes: Size) {
   }
 }
 
-// How much larger an area is than it was after the last repack.
-fn growth(area: Area) -> Size { max(area.size() - area.baseline, 0) }
+// How far an area's size is above both its size after the last repack and its reserve.
+fn growth(area: Area) -> Size { max(area.size() - max(area.baseline, area.reserve), 0) }
 
 fn growth_share(bytes: Size, grown: Size, total_growth: Int) -> Size {
   require grown <= total_growth
@@ -180,12 +189,12 @@ fn growth_share(bytes: Size, grown: Size, total_growth: Int) -> Size {
 
 // The rest of this file is for the claims and their proofs, and is never compiled.
 
-// The areas and their gaps cover the region exactly, in order.
+// The areas, their unused reserves and their gaps cover the region exactly, in order.
 pub spec fn is_tiling(areas: [Area], capacity: Int) -> Bool {
   areas.size >= 1
     and areas[areas.size - 1].limit == capacity
     and (every i, area in areas {
-      area.start == target(areas, i) and area.end <= area.limit <= capacity
+      area.start == target(areas, i) and area.start + area.occupied() <= area.limit <= capacity
     })
     and every j in 0..areas.size {
       every i in 0..j { areas[i].limit <= areas[j].start }
@@ -205,16 +214,17 @@ pub spec fn target(areas: [Area], index: Int) -> Int {
 }
 
 pub spec fn planned_gap(areas: [Area], index: Int) -> Int {
-  areas[index].limit - target(areas, index) - areas[index].size()
+  areas[index].limit - target(areas, index) - areas[index].occupied()
 }
 
 pub spec fn planned_gaps(areas: [Area]) -> [Int] {
   range_list(0, areas.size).map(i => planned_gap(areas, i))
 }
 
-// How much larger an area is than it was at the repack that `earlier` remembers.
+// How much larger an area is than it was at the repack that `earlier` remembers, leaving out what
+// its present reserve covers.
 pub spec fn Area.grown_since(self, earlier: Area) -> Int {
-  max(@end - @start - earlier.baseline, 0)
+  max(min(@end - @start - earlier.baseline, @end - @start - @reserve), 0)
 }
 
 // Each gap has its share by growth of nine tenths of all the gaps, rounded down. What they have
@@ -252,9 +262,9 @@ pub proof fn plan_is_ordered(areas: [Area], capacity: Int) {
 // The first `count` planned gaps are all that those areas leave of the room below the next one.
 proof fn gaps_are_the_rest(before: [Area], areas: [Area], count: Int) {
   require before.size == areas.size, 0 <= count <= areas.size
-  require every i, area in areas { area.size() == before[i].size() }
+  require every i, area in areas { area.occupied() == before[i].occupied() }
   claim planned_gaps(areas)[..count].sum()
-    == target(areas, count) - before[..count].sum(area => area.size())
+    == target(areas, count) - before[..count].sum(area => area.occupied())
 
   if count > 0 { gaps_are_the_rest(before, areas, count - 1) }
 }
@@ -262,7 +272,7 @@ proof fn gaps_are_the_rest(before: [Area], areas: [Area], count: Int) {
 // The first `count` areas fit below where the next one starts.
 pub proof fn sizes_fit(areas: [Area], capacity: Int, count: Int) {
   require is_tiling(areas, capacity), 0 <= count <= areas.size
-  claim 0 <= areas[..count].sum(area => area.size()) <= target(areas, count)
+  claim 0 <= areas[..count].sum(area => area.occupied()) <= target(areas, count)
 
   if count > 0 { sizes_fit(areas, capacity, count - 1) }
 }
@@ -270,7 +280,7 @@ pub proof fn sizes_fit(areas: [Area], capacity: Int, count: Int) {
 // They'd still fit if one of them filled its gap.
 pub proof fn gap_is_spare(areas: [Area], capacity: Int, index: Int, count: Int) {
   require is_tiling(areas, capacity), 0 <= index < count <= areas.size
-  claim areas[..count].sum(area => area.size()) + areas[index].limit - areas[index].end
+  claim areas[..count].sum(area => area.occupied()) + planned_gap(areas, index)
     <= target(areas, count)
 
   if count == index + 1 {

@@ -36,6 +36,24 @@ test "an area that shrank gets only the even share" {
   expect planned_gaps([(90, 10, 101), (5, 5, 0)], 1, 1) == [5, 95]
 }
 
+test "a reserve is set aside before the spare bytes are shared, and only growth above it counts" {
+  // The first area is within its reserve, and the others have grown by 10 and 30.
+  var areas = laid_out([(0, 60, 40), (5, 30, 0), (40, 70, 1200)])
+  areas[0].reserve = 100
+  areas[1].reserve = 20
+  areas[2].reserve = 10
+  plan(edit areas, 1400)
+  expect areas.map(area => area.limit) == [100 + 40, 140 + 30 + 270 + 40, 1400]
+  expect areas.map(area => area.baseline) == [60, 30, 70]
+}
+
+test "if no area has grown, all the spare bytes are shared evenly" {
+  var areas = laid_out([(0, 0, 10), (4, 4, 6), (9, 2, 8)])
+  areas[0].reserve = 13
+  plan(edit areas, 30)
+  expect areas.map(area => area.limit) == [13 + 4, 17 + 4 + 4, 25 + 2 + 3]
+}
+
 test "a request may take every spare byte" {
   expect planned_gaps([(0, 3, 4), (0, 3, 0), (0, 3, 2)], 1, 6) == [0, 0, 0]
 }

@@ -101,6 +101,7 @@ pub spec fn differ_only_in_place(before: [Area], after: [Area]) -> Bool {
     area.size() == before[i].size()
       and area.limit == before[i].limit
       and area.baseline == before[i].baseline
+      and area.reserve == before[i].reserve
   }
 }
 

@@ -54,6 +54,18 @@ test "areas move toward each other and apart in one repack" {
   expect shifted("abb....ccddee...", [3, 5, 9, 14, 16]) == ("a..bbcc..dd...ee", 6)
 }
 
+test "an unused reserve isn't copied or counted" {
+  var region = copy "a..bb.....".bytes
+  var areas = [
+    Area { start: 0, end: 1, limit: 5, baseline: 0, reserve: 5 },
+    Area { start: 3, end: 5, limit: 10, baseline: 0, reserve: 4 },
+  ]
+
+  region[5..7].fill('?')
+  expect shift(edit region, edit areas) == 2
+  expect region[5..] == "bb...".bytes and areas[1].reserve == 4
+}
+
 // Every way to place four areas of 0 to 2 bytes in a region of 8, before and after.
 test "every small shift keeps the bytes, and counts each moved area once" {
   for code in 0..81 {
