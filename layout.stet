@@ -15,6 +15,11 @@ pub fn Area.size(self) -> Size { @end - @start }
 // The bytes that no other area can have.
 pub fn Area.occupied(self) -> Size { max(@size(), @reserve) }
 
+pub fn Area.unused_reserve(self) -> Size { @occupied() - @size() }
+
+// The most that it can occupy without running into the next area.
+pub fn Area.room(self) -> Int { @limit - @start }
+
 // Lays out empty areas over a region, with equal gaps.
 pub fn spread_evenly(capacity: Size, count: Size) -> List<Area> {
   require count >= 1

@@ -2,7 +2,8 @@
 //
 // The areas lie end to end with gaps between them. When one runs into its neighbor, the memory is
 // repacked by Garwick's method, which gives the largest gaps to the areas that have lately grown
-// the most. So any area can use any spare byte.
+// the most. So any area can use any spare byte. An area can also have a reserve, which is a size
+// that it can always grow to.
 
 pub module
 
@@ -17,7 +18,7 @@ pub type Memory {
   pub readonly repack_count: Int,  // How many times the memory has been repacked.
   pub readonly bytes_moved: Int,   // How many bytes all those repacks have moved.
 }
-  // No area overlaps another, and every byte is in an area or a gap.
+  // No area overlaps another, and every byte is in an area, an unused reserve or a gap.
   claim layout.is_tiling(@areas, @region.size)
   claim every pub method except [bytes] {
     if @repack_count == old @repack_count {
@@ -32,12 +33,15 @@ pub type Memory {
     (@repack_count == old @repack_count) == @fits_layout_of(old self)
   }
 
+  // A reserve stays until it's set again.
+  claim every pub method except [bytes, set_reserve] { @has_same_reserves(old self) }
+
   // No call moves an area twice, whether through shift or by another route.
   claim every pub method except [bytes] {
     before shift.move(_, _, moving, _) { shift.move(index: moving) never called }
   }
 
-// An area was to grow by more bytes than the whole memory has spare. Nothing was changed.
+// A call wanted more spare bytes than the whole memory has. Nothing was changed.
 pub data Full { wanted: Size, spare: Size }
 
 Full is Shown {
@@ -52,6 +56,7 @@ pub fn Memory.new(capacity: Size, area_count: Size = 12) -> Memory {
   require area_count >= 1
   claim result.capacity() == capacity and result.area_count() == area_count
   claim every area in 0..area_count { result.size(area) == 0 and result.areas[area].baseline == 0 }
+  claim every area in 0..area_count { result.reserve(area) == 0 }
   claim every area in 0..area_count {
     result.gap(area) == capacity / area_count + Int(area < capacity % area_count)
   }
@@ -72,12 +77,20 @@ pub fn Memory.capacity(self) -> Size { @region.size }
 
 pub fn Memory.area_count(self) -> Size { @areas.size }
 
-// The bytes that no area is using. Any area can grow by this much.
+// The bytes that no area is using or has reserved. Any area can grow by this much.
 pub fn Memory.spare(self) -> Size {
-  claim result == @capacity() - @areas.sum(area => area.end - area.start)
+  claim result == @capacity() - @areas.sum(area => max(area.end - area.start, area.reserve))
 
   proof layout.sizes_fit(@areas, @region.size, @areas.size)
   @capacity() - layout.used(@areas)
+}
+
+// How many more bytes an area could take now: its unused reserve, and the spare bytes.
+pub fn Memory.available(self, area: Size) -> Size {
+  require area < @area_count()
+  claim result == max(@reserve(area) - @size(area), 0) + @spare()
+
+  @areas[area].unused_reserve() + @spare()
 }
 
 // An area's contents, in place. They can be edited if the memory can.
@@ -93,11 +106,18 @@ pub fn Memory.size(self, area: Size) -> Size {
   @areas[area].size()
 }
 
-// How much an area can grow before the memory has to be repacked.
+// The size that an area can always grow to.
+pub fn Memory.reserve(self, area: Size) -> Size {
+  require area < @area_count()
+
+  @areas[area].reserve
+}
+
+// How much an area can grow, beyond any unused reserve, before the memory has to be repacked.
 pub fn Memory.gap(self, area: Size) -> Size {
   require area < @area_count()
 
-  @areas[area].limit - @areas[area].end
+  @areas[area].room() - @areas[area].occupied()
 }
 
 // Where an area begins in the region. A repack may change this.
@@ -110,8 +130,8 @@ pub fn Memory.start(self, area: Size) -> Size {
 // Adds a byte to the end of an area.
 pub inline fn Memory.push(edit self, area: Size, byte: u8) fails Full {
   require area < @area_count()
-  claim fails == (1 > old @spare())
-  claim if fails full { full.wanted == 1 and full.spare == old @spare() }
+  claim fails == (1 > old @available(area))
+  claim if fails full { full.describes(old self, area, 1) }
   claim if fails { identical(self, old self) } else { @bytes(area) == old @bytes(area) + [byte] }
   claim @keeps_other_areas(old self, area)
   claim never allocates
@@ -123,8 +143,8 @@ pub inline fn Memory.push(edit self, area: Size, byte: u8) fails Full {
 // Adds bytes to the end of an area, or none of them if they don't all fit.
 pub inline fn Memory.extend(edit self, area: Size, bytes: [u8]) fails Full {
   require area < @area_count()
-  claim fails == (bytes.size > old @spare())
-  claim if fails full { full.wanted == bytes.size and full.spare == old @spare() }
+  claim fails == (bytes.size > old @available(area))
+  claim if fails full { full.describes(old self, area, bytes.size) }
   claim if fails { identical(self, old self) } else { @bytes(area) == old @bytes(area) + bytes }
   claim @keeps_other_areas(old self, area)
   claim never allocates
@@ -137,8 +157,8 @@ pub inline fn Memory.extend(edit self, area: Size, bytes: [u8]) fails Full {
 // Passing them to extend would copy them to a temporary buffer first, since a repack may move them.
 pub fn Memory.extend_from(edit self, area: Size, source: Size, from: Size, to: Size) fails Full {
   require area < @area_count(), source < @area_count(), from <= to <= @size(source)
-  claim fails == (to - from > old @spare())
-  claim if fails full { full.wanted == to - from and full.spare == old @spare() }
+  claim fails == (to - from > old @available(area))
+  claim if fails full { full.describes(old self, area, to - from) }
   claim if fails {
     identical(self, old self)
   } else {
@@ -155,8 +175,8 @@ pub fn Memory.extend_from(edit self, area: Size, source: Size, from: Size, to: S
 // Adds `count` copies of a byte to the end of an area.
 pub fn Memory.grow_by(edit self, area: Size, count: Size, byte: u8) fails Full {
   require area < @area_count()
-  claim fails == (count > old @spare())
-  claim if fails full { full.wanted == count and full.spare == old @spare() }
+  claim fails == (count > old @available(area))
+  claim if fails full { full.describes(old self, area, count) }
   claim if fails {
     identical(self, old self)
   } else {
@@ -173,8 +193,8 @@ pub fn Memory.grow_by(edit self, area: Size, count: Size, byte: u8) fails Full {
 // Inserts bytes before position `at` of an area.
 pub fn Memory.insert(edit self, area: Size, at: Size, bytes: [u8]) fails Full {
   require area < @area_count(), at <= @size(area)
-  claim fails == (bytes.size > old @spare())
-  claim if fails full { full.wanted == bytes.size and full.spare == old @spare() }
+  claim fails == (bytes.size > old @available(area))
+  claim if fails full { full.describes(old self, area, bytes.size) }
   claim if fails {
     identical(self, old self)
   } else {
@@ -248,12 +268,37 @@ pub fn Memory.truncate(edit self, area: Size, size: Size) {
   if size < bounds.size() { bounds.end = bounds.start + size }
 }
 
+// Sets the size that an area can always grow to. It may be below the area's present size.
+pub fn Memory.set_reserve(edit self, area: Size, reserve: Size) fails Full {
+  require area < @area_count()
+  spec rise = max(old @size(area), reserve) - old @occupied(area)
+  claim fails == (rise > old @spare())
+  claim if fails full { full.wanted == rise and full.spare == old @spare() }
+  claim if fails { identical(self, old self) } else { @reserve(area) == reserve }
+  claim every other in 0..@area_count() { other == area or @reserve(other) == old @reserve(other) }
+  claim @has_same_contents(old self)
+  claim never allocates
+
+  needs_repack = reserve > @areas[area].room()
+  if needs_repack {
+    (wanted, spare) = (reserve - @areas[area].occupied(), @spare())
+    if wanted > spare { fail Full { wanted, spare } }
+  }
+
+  @areas[area].reserve = reserve
+  if needs_repack {
+    layout.plan(edit @areas, @region.size)
+    @bytes_moved += shift.shift(edit @region, edit @areas)
+    @repack_count += 1
+  }
+}
+
 // Makes an area longer, and returns where its new bytes begin in the region. They hold whatever was
 // left there, perhaps by another area, so the caller has to overwrite them all.
 inline fn Memory.lengthen(edit self, area: Size, wanted: Size) -> Size fails Full {
   require area < @area_count()
-  claim fails == (wanted > old @spare())
-  claim if fails full { full.wanted == wanted and full.spare == old @spare() }
+  claim fails == (wanted > old @available(area))
+  claim if fails full { full.describes(old self, area, wanted) }
   claim if fails { identical(self, old self) }
   claim if succeeds {
     @size(area) == old @size(area) + wanted
@@ -261,16 +306,16 @@ inline fn Memory.lengthen(edit self, area: Size, wanted: Size) -> Size fails Ful
       and @bytes(area)[..old @size(area)] == old @bytes(area)
   }
 
-  claim @keeps_other_areas(old self, area)
+  claim @keeps_other_areas(old self, area) and @has_same_reserves(old self)
 
-  claim if succeeds and wanted > old @gap(area) {
+  claim if succeeds and old @size(area) + wanted > old @occupied(area) + old @gap(area) {
     @is_repack_of(old self)
   } else {
     @has_same_layout(old self)
   }
 
   proof layout.gap_is_spare(@areas, @region.size, area, @areas.size)
-  if wanted > @gap(area) { @repack(area, wanted) }
+  if wanted > @areas[area].limit - @areas[area].end { @repack(area, wanted) }
   at = @areas[area].end
   @areas[area].end = at + wanted
   at
@@ -279,10 +324,15 @@ inline fn Memory.lengthen(edit self, area: Size, wanted: Size) -> Size fails Ful
 // Shares out the gaps again, so that an area has room for `wanted` more bytes.
 fn Memory.repack(edit self, area: Size, wanted: Size) fails Full {
   require area < @area_count()
-  claim fails == (wanted > old @spare())
-  claim if fails full { full.wanted == wanted and full.spare == old @spare() }
-  claim if fails { identical(self, old self) } else { @gap(area) >= wanted }
-  claim @keeps_other_areas(old self, area) and @bytes(area) == old @bytes(area)
+  claim fails == (wanted > old @available(area))
+  claim if fails full { full.describes(old self, area, wanted) }
+  claim if fails {
+    identical(self, old self)
+  } else {
+    @areas[area].end + wanted <= @areas[area].limit
+  }
+
+  claim @has_same_contents(old self) and @has_same_reserves(old self)
   claim if succeeds {
     @repack_count == old @repack_count + 1
       and @bytes_moved == old @bytes_moved + shift.displaced(old @areas, @areas)
@@ -290,8 +340,8 @@ fn Memory.repack(edit self, area: Size, wanted: Size) fails Full {
       and follows_growth(old @areas, lengthened(@areas, area, wanted))
   }
 
-  spare = @spare()
-  if wanted > spare { fail Full { wanted, spare } }
+  (unused, spare) = (@areas[area].unused_reserve(), @spare())
+  if wanted - unused > spare { fail Full { wanted: wanted - unused, spare } }
 
   // The plan counts the new bytes as part of the area, but they don't exist yet, so aren't moved.
   @areas[area].end += wanted
@@ -317,6 +367,24 @@ pub spec fn Memory.keeps_other_areas(self, before: Memory, area: Int) -> Bool {
     and every other in 0..@area_count() { other == area or @bytes(other) == before.bytes(other) }
 }
 
+pub spec fn Memory.has_same_contents(self, before: Memory) -> Bool {
+  @capacity() == before.capacity()
+    and @area_count() == before.area_count()
+    and every area in 0..@area_count() { @bytes(area) == before.bytes(area) }
+}
+
+pub spec fn Memory.has_same_reserves(self, before: Memory) -> Bool {
+  @area_count() == before.area_count()
+    and every area in 0..@area_count() { @reserve(area) == before.reserve(area) }
+}
+
+pub spec fn Memory.occupied(self, area: Size) -> Int { max(@size(area), @reserve(area)) }
+
+// The refusal of `count` more bytes for an area wants just those that its reserve doesn't cover.
+pub spec fn Full.describes(self, memory: Memory, area: Size, count: Int) -> Bool {
+  @wanted == memory.size(area) + count - memory.occupied(area) and @spare == memory.spare()
+}
+
 // No area has moved, and growth is still measured from the same sizes.
 pub spec fn Memory.has_same_layout(self, before: Memory) -> Bool {
   @repack_count == before.repack_count
@@ -327,10 +395,11 @@ pub spec fn Memory.has_same_layout(self, before: Memory) -> Bool {
     }
 }
 
-// No area has grown by more than the gap that it had.
+// What each area occupies has risen by no more than the gap that it had.
 spec fn Memory.fits_layout_of(self, before: Memory) -> Bool {
-  @area_count() == before.area_count()
-    and every area in 0..@area_count() { @size(area) <= before.size(area) + before.gap(area) }
+  @area_count() == before.area_count() and every area in 0..@area_count() {
+    @occupied(area) <= before.occupied(area) + before.gap(area)
+  }
 }
 
 // There has been one fair repack, which reported the sizes of just the areas that are now
@@ -343,14 +412,15 @@ pub spec fn Memory.is_repack_of(self, before: Memory) -> Bool {
 }
 
 // An area that grew at least as much as another has a gap that's at most a byte smaller, and growth
-// is measured afresh from here. One that shrank has grown by 0.
+// is measured afresh from here. One that shrank, or is within its reserve, has grown by 0.
 spec fn is_fair(before: [Area], after: [Area]) -> Bool {
   after.size == before.size
     and (every area in after { area.baseline == area.size() })
     and every i, a in after {
       every j, b in after {
-        if max(a.size() - before[i].baseline, 0) >= max(b.size() - before[j].baseline, 0) {
-          a.limit - a.end + 1 >= b.limit - b.end
+        if max(a.size() - max(before[i].baseline, a.reserve), 0)
+            >= max(b.size() - max(before[j].baseline, b.reserve), 0) {
+          gap_of(a) + 1 >= gap_of(b)
         }
       }
     }
@@ -361,7 +431,9 @@ spec fn follows_growth(before: [Area], after: [Area]) -> Bool {
   after.size == before.size and layout.is_garwicks_split(gaps(after), growths(before, after))
 }
 
-spec fn gaps(areas: [Area]) -> [Int] { areas.map(area => area.limit - area.end) }
+spec fn gap_of(area: Area) -> Int { area.limit - max(area.end, area.start + area.reserve) }
+
+spec fn gaps(areas: [Area]) -> [Int] { areas.map(area => gap_of(area)) }
 
 spec fn growths(before: [Area], after: [Area]) -> [Int] {
   range_list(0, min(before.size, after.size)).map(i => after[i].grown_since(before[i]))

@@ -1,0 +1,97 @@
+// Worked examples of reserves. Most use a memory of 100 bytes in 4 areas.
+import stacks { Full, Memory }
+
+fn starts(memory: Memory) -> List<Int> { List.filled_by(memory.area_count(), i => memory.start(i)) }
+
+fn gaps(memory: Memory) -> List<Int> { List.filled_by(memory.area_count(), i => memory.gap(i)) }
+
+fn counting(size: Size) -> List<u8> { List.filled_by(size, n => u8(n)) }
+
+test "a reserve is kept for its area, even when another takes every spare byte" {
+  var memory = Memory(100, 4)
+  expect memory.reserve(0) == 0
+  memory.set_reserve(0, 20)
+  expect memory.repack_count == 0 and gaps(memory) == [5, 25, 25, 25] and memory.spare() == 80
+
+  expect memory.grow_by(1, 81, 0) fails Full { wanted: 81, spare: 80 }
+  memory.grow_by(1, 80, 0)
+  expect memory.repack_count == 1 and starts(memory) == [0, 20, 100, 100] and memory.spare() == 0
+  expect memory.available(0) == 20 and memory.available(1) == 0
+
+  expect memory.grow_by(0, 21, 0) fails Full { wanted: 1, spare: 0 }
+  memory.grow_by(0, 20, 0)
+  expect memory.repack_count == 1
+  memory.truncate(0, 0)
+  expect memory.spare() == 0 and memory.reserve(0) == 20
+}
+
+fn repacked_for_a_reserve() -> Memory {
+  var memory = Memory(100, 4)
+  memory.extend(1, "0123456789")
+  memory.extend(2, "abcde")
+  memory.set_reserve(0, 40)
+  memory
+}
+
+test "a reserve that reaches the next area causes a repack, and isn't contents" {
+  var memory = repacked_for_a_reserve(), out = [u8(0); 1]
+  expect memory.repack_count == 1 and memory.bytes_moved == 15 and memory.spare() == 45
+  expect starts(memory) == [0, 42, 80, 99] and gaps(memory) == [2, 28, 14, 1]
+  expect memory.bytes(1) == "0123456789".bytes and memory.bytes(2) == "abcde".bytes
+  expect memory.bytes(0).is_empty() and memory.pop(0) is none and not memory.pop_into(0, edit out)
+}
+
+test "filling a reserve isn't growth, but going beyond it is" {
+  var memory = repacked_for_a_reserve()
+  memory.grow_by(0, 30, 0)
+  expect starts(memory) == [0, 42, 80, 99] and gaps(memory) == [2, 28, 14, 1]
+  expect memory.repack_count == 1 and memory.spare() == 45
+
+  memory.grow_by(0, 15, 0)
+  expect memory.repack_count == 2 and memory.bytes_moved == 15 + 15 and memory.spare() == 40
+  expect starts(memory) == [0, 82, 93, 99] and gaps(memory) == [37, 1, 1, 1]
+}
+
+test "growth is measured against the reserve that an area has now" {
+  var memory = repacked_for_a_reserve()
+  memory.grow_by(0, 30, 0)
+  memory.set_reserve(0, 20)
+
+  // Areas 0 and 3 have each grown by 10, so they get 20 each of the 45 spare bytes.
+  memory.grow_by(3, 10, 0)
+  expect memory.repack_count == 2 and gaps(memory) == [20 + 2, 1, 1, 20 + 1]
+}
+
+test "a reserve may be below the size, and holds on to what the area gives up" {
+  var memory = Memory(100, 4)
+  memory.extend(0, counting(20))
+  memory.set_reserve(0, 10)
+  expect memory.bytes(0) == counting(20) and memory.spare() == 80
+  memory.truncate(0, 4)
+  expect memory.gap(0) == 15 and memory.spare() == 90
+  memory.set_reserve(0, 0)
+  expect memory.gap(0) == 21 and memory.spare() == 96 and memory.repack_count == 0
+}
+
+test "a reserve that doesn't fit is refused" {
+  var memory = Memory(100, 4)
+  expect memory.set_reserve(2, 101) fails Full { wanted: 101, spare: 100 }
+  expect memory == Memory(100, 4)
+}
+
+test "every way of adding bytes uses the reserve first" {
+  var memory = Memory(12, 2)
+  memory.set_reserve(0, 5)
+  memory.extend(1, "abcdefg")
+  expect memory.extend(0, "123456") fails Full { wanted: 1, spare: 0 }
+  expect memory.extend_from(0, 1, 0, 7) fails Full { wanted: 2, spare: 0 }
+  expect memory.insert(0, 0, "12345678") fails Full { wanted: 3, spare: 0 }
+
+  memory.push(0, '1')
+  memory.extend(0, "2")
+  memory.extend_from(0, 1, 2, 3)
+  memory.grow_by(0, 1, '4')
+  memory.insert(0, 0, "0")
+  expect memory.bytes(0) == "012c4".bytes and memory.repack_count == 1
+  expect memory.push(0, '5') fails Full { wanted: 1, spare: 0 }
+}
