@@ -57,6 +57,16 @@ pub fn used(areas: [Area]) -> Int {
   areas.sum(area => area.occupied())
 }
 
+// How much more the areas would occupy with these reserves, which name each area at most once.
+pub fn rise(areas: [Area], reserves: [(Size, Size)]) -> i128 {
+  var total: i128 = 0
+  for (index, reserve) in reserves {
+    total += max(areas[index].size(), reserve) - areas[index].occupied()
+  }
+
+  total
+}
+
 // Garwick's method. Nine tenths of the spare bytes are shared in proportion to growth, and the rest
 // evenly. An area that needs more room should already have the end or the reserve that it wants.
 //

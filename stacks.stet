@@ -34,15 +34,16 @@ pub type Memory {
   }
 
   // A reserve stays until it's set again.
-  claim every pub method except [bytes, set_reserve] { @has_same_reserves(old self) }
+  claim every pub method except [bytes, set_reserve, set_reserves] { @has_same_reserves(old self) }
 
   // No call moves an area twice, whether through shift or by another route.
   claim every pub method except [bytes] {
     before shift.move(_, _, moving, _) { shift.move(index: moving) never called }
   }
 
-// A call wanted more spare bytes than the whole memory has. Nothing was changed.
-pub data Full { wanted: Size, spare: Size }
+// A call wanted more spare bytes than the whole memory has. Nothing was changed. Several reserves
+// together can want more than a Size holds.
+pub data Full { wanted: Int, spare: Size } where wanted >= 0
 
 Full is Shown {
   fn text(self) -> Text {
@@ -279,13 +280,39 @@ pub fn Memory.set_reserve(edit self, area: Size, reserve: Size) fails Full {
   claim @has_same_contents(old self)
   claim never allocates
 
-  needs_repack = reserve > @areas[area].room()
-  if needs_repack {
-    (wanted, spare) = (reserve - @areas[area].occupied(), @spare())
-    if wanted > spare { fail Full { wanted, spare } }
+  @set_reserves([(area, reserve)])
+}
+
+// Sets several areas' reserves, given as (area, reserve) in any order, or none of them if they
+// don't all fit. What one area gives up can pay for another. No area may be named twice.
+pub fn Memory.set_reserves(edit self, reserves: [(Size, Size)]) fails Full {
+  require every i in 0..reserves.size { reserves[i].0 < @area_count() }
+  require every j in 0..reserves.size {
+    every i in 0..j { reserves[i].0 != reserves[j].0 }
   }
 
-  @areas[area].reserve = reserve
+  spec rise = (old self).rise_for(reserves)
+  claim fails == (rise > old @spare())
+  claim if fails full {
+    full.wanted == min(rise, Int.max_value()) and full.spare == old @spare()
+  }
+
+  claim if fails { identical(self, old self) } else { @has_reserves(old self, reserves) }
+  claim @has_same_contents(old self)
+  claim never allocates
+
+  // Reserves that stop short of the next area can only take gaps, which are spare.
+  needs_repack = reserves.any(((area, reserve)) => reserve > @areas[area].room())
+  if needs_repack {
+    (wanted, spare) = (layout.rise(@areas, reserves), @spare())
+
+    // It takes 128 huge reserves to want more than an Int can say. NOTES.md has this as a question.
+    if wanted > spare {
+      fail Full { wanted: Int(min(wanted, Int.max_value())), spare }
+    }
+  }
+
+  for (area, reserve) in reserves { @areas[area].reserve = reserve }
   if needs_repack {
     layout.plan(edit @areas, @region.size)
     @bytes_moved += shift.shift(edit @region, edit @areas)
@@ -379,6 +406,18 @@ pub spec fn Memory.has_same_reserves(self, before: Memory) -> Bool {
 }
 
 pub spec fn Memory.occupied(self, area: Size) -> Int { max(@size(area), @reserve(area)) }
+
+// The named areas have their new reserves, and the others have the ones that they had.
+pub spec fn Memory.has_reserves(self, before: Memory, reserves: [(Size, Size)]) -> Bool {
+  (every named in reserves { @reserve(named.0) == named.1 }) and every area in 0..@area_count() {
+    @reserve(area) == before.reserve(area) or any named in reserves { named.0 == area }
+  }
+}
+
+// How much these reserves would raise the total that the areas occupy.
+pub spec fn Memory.rise_for(self, reserves: [(Size, Size)]) -> Int {
+  reserves.sum(((area, reserve)) => max(@size(area), reserve) - @occupied(area))
+}
 
 // The refusal of `count` more bytes for an area wants just those that its reserve doesn't cover.
 pub spec fn Full.describes(self, memory: Memory, area: Size, count: Int) -> Bool {

@@ -1,9 +1,15 @@
 // Worked examples of reserves. Most use a memory of 100 bytes in 4 areas.
+import sim
 import stacks { Full, Memory }
+import tasks
 
 fn starts(memory: Memory) -> List<Int> { List.filled_by(memory.area_count(), i => memory.start(i)) }
 
 fn gaps(memory: Memory) -> List<Int> { List.filled_by(memory.area_count(), i => memory.gap(i)) }
+
+fn reserves(memory: Memory) -> List<Int> {
+  List.filled_by(memory.area_count(), i => memory.reserve(i))
+}
 
 fn counting(size: Size) -> List<u8> { List.filled_by(size, n => u8(n)) }
 
@@ -94,4 +100,82 @@ test "every way of adding bytes uses the reserve first" {
   memory.insert(0, 0, "0")
   expect memory.bytes(0) == "012c4".bytes and memory.repack_count == 1
   expect memory.push(0, '5') fails Full { wanted: 1, spare: 0 }
+}
+
+test "several reserves cause one repack, which shares evenly if nothing has grown" {
+  var memory = Memory(100, 4)
+  memory.set_reserves([(0, 30), (3, 28)])
+  expect memory.repack_count == 1 and memory.bytes_moved == 0
+  expect gaps(memory) == [11, 11, 10, 10] and starts(memory) == [0, 41, 52, 62]
+}
+
+test "what one area gives up can pay for another, and a refusal lowers nothing" {
+  var memory = Memory(100, 4)
+  memory.set_reserve(0, 20)
+  memory.extend(1, counting(80))
+  before = copy memory
+  expect memory.set_reserves([(0, 5), (2, 10), (3, 6)]) fails Full { wanted: 1, spare: 0 }
+  expect reserves(memory) == [20, 0, 0, 0] and memory == before
+
+  memory.set_reserves([(2, 10), (3, 5), (0, 5)])
+  expect memory.repack_count == before.repack_count + 1
+  expect memory.bytes_moved == before.bytes_moved + 80
+  expect starts(memory) == [0, 5, 85, 95] and memory.bytes(1) == counting(80)
+  expect reserves(memory) == [5, 0, 10, 5]
+}
+
+test "a reserve that's lowered below its area's size doesn't give up the contents" {
+  var memory = Memory(100, 4)
+  memory.set_reserve(0, 20)
+  memory.grow_by(0, 15, 0)
+  memory.grow_by(1, 80, 0)
+  expect memory.set_reserves([(0, 0), (1, 86)]) fails Full { wanted: 1, spare: 0 }
+  memory.set_reserves([(0, 0), (1, 85)])
+  expect starts(memory) == [0, 15, 100, 100]
+}
+
+test "naming no areas changes nothing" {
+  var memory = repacked_for_a_reserve()
+  memory.set_reserves([])
+  expect memory == repacked_for_a_reserve()
+}
+
+fn panics(named: [(Size, Size)]) -> Bool {
+  tasks.isolated(() => {
+    var memory = Memory(100, 4)
+    memory.set_reserves(named) catch _ {}
+  }) catch stop {
+    return stop.reason is :panic
+  }
+
+  false
+}
+
+test "naming an area twice, or one that doesn't exist, panics even if the call wouldn't fit" {
+  sim.allow_panics(4)
+  expect not panics([(1, 5), (2, 500)])
+  expect panics([(1, 5), (1, 5)]) and panics([(1, 500), (2, 0), (1, 0)])
+  expect panics([(4, 0)]) and panics([(0, 500), (4, 5)])
+}
+
+test "huge reserves are refused like any others" {
+  var memory = Memory(100, 200)
+  huge = List<(Size, Size)>.filled_by(200, area => (area, 1 << 56))
+  expect memory.set_reserves(huge[..127]) fails full and full.wanted == 127 << 56
+  expect memory.set_reserves(huge) fails most and most.wanted == Int.max_value()
+  expect memory == Memory(100, 200)
+}
+
+test "areas that take turns within their reserves never repack" {
+  var memory = Memory(24_000)
+  memory.grow_by(5, 12_000, 0)
+  memory.set_reserves([(0, 200), (11, 200)])
+  (repacks, moved) = (memory.repack_count, memory.bytes_moved)
+  for turn in 0..1000 {
+    area = if turn % 2 == 0 { 0 } else { 11 }
+    memory.grow_by(area, 200, 0)
+    memory.truncate(area, 0)
+  }
+
+  expect memory.repack_count == repacks and memory.bytes_moved == moved
 }
