@@ -16,27 +16,40 @@ type Action =
   | truncate(u8)
   | set_byte(u8, u8)
   | reverse_range(u8, u8)
+  | set_reserve(u8)
+  | set_reserves(List<(u8, u8)>)
 
 data Step { area: u8, action: Action }
 
 // `baselines` has the areas' sizes at the last repack.
-data Model { capacity: Int, areas: List<List<u8>>, baselines: List<Int> }
+data Model { capacity: Int, areas: List<List<u8>>, baselines: List<Int>, reserves: List<Int> }
 
 fn Model.new(capacity: Size, area_count: Size) -> Model {
   Model {
     capacity,
     areas: List.filled(area_count, List<u8>()),
     baselines: List.filled(area_count, 0),
+    reserves: List.filled(area_count, 0),
   }
 }
 
-fn Model.spare(self) -> Int { @capacity - @areas.sum(area => area.size) }
+fn Model.occupied(self, area: Int) -> Int { max(@areas[area].size, @reserves[area]) }
+
+fn Model.spare(self) -> Int {
+  @capacity - List.filled_by(@areas.size, i => @occupied(i)).sum()
+}
+
+fn Model.growth(self, area: Int) -> Int {
+  size = @areas[area].size
+  if size <= @baselines[area] or size <= @reserves[area] { return 0 }
+  min(size - @baselines[area], size - @reserves[area])
+}
 
 // Takes a step in both, and checks the outcome.
 fn take_step(edit memory: Memory, edit model: Model, step: Step) {
   area = Int(step.area) % model.areas.size
   before = copy memory
-  var contents = copy model.areas[area]
+  var contents = copy model.areas[area], reserves = List<(Size, Size)>()
   refusal = refusal_of(() => match step.action {
     :push(byte) => {
       contents.push(byte)
@@ -87,24 +100,44 @@ fn take_step(edit memory: Memory, edit model: Model, step: Step) {
       contents[from..to].reverse()
       memory.bytes(area)[from..to].reverse()
     }
+    :set_reserve(reserve) => {
+      reserves.push((area, reserve))
+      memory.set_reserve(area, reserve)
+    }
+    :set_reserves(picks) => {
+      for (pick, reserve) in picks {
+        named = Int(pick) % model.areas.size
+        if reserves.all(earlier => earlier.0 != named) { reserves.push((named, reserve)) }
+      }
+
+      memory.set_reserves(reserves)
+    }
   })
 
-  wanted = contents.size - model.areas[area].size
+  var next = copy model
+  next.areas[area] = contents
+  for (named, reserve) in reserves { next.reserves[named] = reserve }
+  wanted = model.spare() - next.spare()
   if wanted > model.spare() {
     expect refusal == Full { wanted, spare: model.spare() } and memory == before
     return
   }
 
   expect refusal is none
-  model.areas[area] = contents
+  runs_into_next = any i in 0..model.areas.size {
+    next.occupied(i) > model.occupied(i) + before.gap(i)
+  }
+
+  model = next
   expect_same_contents(memory, model)
   expect memory.bytes_moved - before.bytes_moved == bytes_displaced(before, memory)
-  if wanted > before.gap(area) {
+  if runs_into_next {
     expect memory.repack_count == before.repack_count + 1
     expect_fair_gaps(memory, model)
     model.baselines = model.areas.map(bytes => bytes.size)
   } else {
     expect memory.repack_count == before.repack_count and memory.bytes_moved == before.bytes_moved
+    expect every i in 0..model.areas.size { memory.start(i) == before.start(i) }
   }
 }
 
@@ -117,15 +150,18 @@ fn refusal_of(work: fn() fails Full) -> Full? {
   none
 }
 
-// The areas and their gaps also have to cover the region exactly, in order.
+// What the areas occupy and their gaps also have to cover the region exactly, in order.
 fn expect_same_contents(memory: Memory, model: Model) {
+  spare = model.spare()
   var position = 0
   for area, bytes in model.areas {
     expect memory.bytes(area) == bytes and memory.start(area) == position
-    position += memory.size(area) + memory.gap(area)
+    expect memory.size(area) == bytes.size and memory.reserve(area) == model.reserves[area]
+    expect memory.available(area) == model.occupied(area) - bytes.size + spare
+    position += model.occupied(area) + memory.gap(area)
   }
 
-  expect position == model.capacity and memory.spare() == model.spare()
+  expect position == model.capacity and memory.spare() == spare
 }
 
 // What a repack has moved, if it moved each area that's now elsewhere exactly once.
@@ -140,15 +176,19 @@ fn bytes_displaced(before: Memory, after: Memory) -> Int {
 
 fn expect_fair_gaps(memory: Memory, model: Model) {
   count = model.areas.size
-  growths = List.filled_by(count, area => max(model.areas[area].size - model.baselines[area], 0))
+  growths = List.filled_by(count, area => model.growth(area))
   for area, growth in growths {
     for other, other_growth in growths {
       if growth >= other_growth { expect memory.gap(area) + 1 >= memory.gap(other) }
     }
 
-    // This is the share that Knuth gives, before any rounding.
-    exact = F64(model.spare()) * (0.1 / F64(count) + 0.9 * F64(growth) / F64(growths.sum()))
-    expect (F64(memory.gap(area)) - exact).abs() < 3.0
+    if growths.sum() == 0 {
+      expect memory.gap(area) == model.spare() / count + Int(area < model.spare() % count)
+    } else {
+      // This is the share that Knuth gives, before any rounding.
+      exact = F64(model.spare()) * (0.1 / F64(count) + 0.9 * F64(growth) / F64(growths.sum()))
+      expect (F64(memory.gap(area)) - exact).abs() < 3.0
+    }
   }
 }
 
@@ -164,14 +204,15 @@ test "it agrees with a list for each area" (
 }
 
 // Generated lists are short, so this one runs on until the memory has filled and emptied many
-// times.
+// times, with and without reserves.
 test "it still agrees after a long run with a dozen areas" {
   capacity = each(7, 100, 1000)
+  kinds_of_action = each(11, 13)
   var memory = Memory(capacity), model = Model(capacity, 12), rng = random.new(capacity)
   for _ in 0..5000 {
     [a, b, c] = List.filled_by(3, _ => u8(rng.below(256))) else never
     bytes = List.filled_by(rng.below(capacity / 10 + 3), _ => u8(rng.below(256)))
-    action: Action = match rng.below(11) {
+    action: Action = match rng.below(kinds_of_action) {
       0 => :push(a)
       1 => :extend(bytes)
       2 => :extend_from(a, b, c)
@@ -182,7 +223,11 @@ test "it still agrees after a long run with a dozen areas" {
       7 => :remove_range(a, b)
       8 => :truncate(a % 16)
       9 => :set_byte(a, b)
-      else => :reverse_range(a, b)
+      10 => :reverse_range(a, b)
+      11 => :set_reserve(u8(bytes.size))
+      else => :set_reserves(
+        List.filled_by(a % 6, _ => (u8(rng.below(12)), u8(rng.below(capacity / 10 + 2))))
+      )
     }
 
     take_step(edit memory, edit model, Step { area: u8(rng.below(12)), action })
