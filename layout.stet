@@ -57,14 +57,54 @@ pub fn used(areas: [Area]) -> Int {
   areas.sum(area => area.occupied())
 }
 
-// How much more the areas would occupy with these reserves, which name each area at most once.
+// How much more the areas would occupy with these reserves, given as (index, reserve).
 pub fn rise(areas: [Area], reserves: [(Size, Size)]) -> i128 {
+  proved require every named in reserves { named.0 < areas.size }
+  claim result == exact_rise(areas, reserves)
+  claim never panics
+
   var total: i128 = 0
-  for (index, reserve) in reserves {
+  for done, (index, reserve) in reserves {
+    invariant total == exact_rise(areas, reserves[..done])
+    invariant -done * (1 << 56) <= total <= done * (1 << 56)
+
     total += max(areas[index].size(), reserve) - areas[index].occupied()
   }
 
   total
+}
+
+// Records the reserves, even if that makes an area run into the next until they're planned again.
+pub fn set_reserves(edit areas: [Area], reserves: [(Size, Size)]) {
+  proved require every named in reserves { named.0 < areas.size }
+  proved require every j in 0..reserves.size {
+    every i in 0..j { reserves[i].0 != reserves[j].0 }
+  }
+
+  claim every i, area in areas { area == Area { ..(old areas)[i], reserve: area.reserve } }
+  claim every named in reserves { areas[named.0].reserve == named.1 }
+  claim every i, area in areas {
+    area.reserve == (old areas)[i].reserve or any named in reserves { named.0 == i }
+  }
+
+  claim areas.sum(area => area.occupied())
+    == (old areas).sum(area => area.occupied()) + exact_rise(old areas, reserves)
+  claim never panics
+
+  spec before = areas
+  for done, (index, reserve) in reserves {
+    invariant every i, area in areas { area == Area { ..before[i], reserve: area.reserve } }
+    invariant every k in 0..done { areas[reserves[k].0].reserve == reserves[k].1 }
+    invariant every k in done..reserves.size { areas[reserves[k].0] == before[reserves[k].0] }
+    invariant every i, area in areas {
+      area.reserve == before[i].reserve or any named in reserves { named.0 == i }
+    }
+
+    invariant areas.sum(area => area.occupied())
+      == before.sum(area => area.occupied()) + exact_rise(before, reserves[..done])
+
+    areas[index].reserve = reserve
+  }
 }
 
 // Garwick's method. Nine tenths of the spare bytes are shared in proportion to growth, and the rest
@@ -133,6 +173,9 @@ fn share_by_growth(edit areas: [Area], bytes: Size) {
   }
 
   spec before = areas
+  prove every area in areas { growth(area) <= area.occupied() }
+  proof sum_le(areas, area => growth(area), area => area.occupied())
+  prove areas.sum(area => growth(area)) <= 1 << 56
   total_growth = areas.sum(area => growth(area))
   var position = 0
   spec var shared = 0
@@ -153,7 +196,7 @@ fn share_by_growth(edit areas: [Area], bytes: Size) {
     share = growth_share(bytes, growth(area), total_growth)
     spec shared += share
     prove before[..index + 1].sum(each => growth(each)) <= total_growth
-    prove shared * total_growth <= bytes * total_growth
+    proof shares_fit(bytes, shared, before[..index + 1].sum(each => growth(each)), total_growth)
     position += area.occupied() + share
     area.limit = position
     area.baseline = area.size()
@@ -256,6 +299,10 @@ pub spec fn is_garwicks_split(gaps: [Int], growths: [Int]) -> Bool {
   }
 }
 
+pub spec fn exact_rise(areas: [Area], reserves: [(Size, Size)]) -> Int {
+  reserves.sum(named => max(areas[named.0].size(), named.1) - areas[named.0].occupied())
+}
+
 spec fn exact_share(bytes: Int, grown: Int, total_growth: Int) -> Int {
   if total_growth <= 0 { 0 } else { bytes * grown / total_growth }
 }
@@ -264,6 +311,12 @@ proof fn share_rises(bytes: Int, less: Int, more: Int, total_growth: Int) {
   claim if bytes >= 0 and 0 <= less <= more {
     0 <= exact_share(bytes, less, total_growth) <= exact_share(bytes, more, total_growth)
   }
+}
+
+// Shares that are rounded down, for part of the growth, come to no more than there is.
+proof fn shares_fit(bytes: Int, shared: Int, grown: Int, total_growth: Int) {
+  require bytes >= 0, grown <= total_growth, shared * total_growth <= bytes * grown
+  claim if total_growth > 0 { shared <= bytes }
 }
 
 pub proof fn plan_is_ordered(areas: [Area], capacity: Int) {

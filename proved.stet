@@ -13,6 +13,8 @@ pub type Change =
   | pop_into(List<u8>)
   | remove_range(Size, Size)
   | truncate(Size)
+  | set_reserve(Size)
+  | set_reserves(List<(Size, Size)>)
 
 // A request that fits is met, and one that doesn't is refused. Nothing else can happen, since no
 // call panics, runs forever or needs more memory.
@@ -23,7 +25,14 @@ pub fn make_change(edit memory: Memory, area: Size, take change: Change) {
   proved require area < memory.area_count() and has_valid_positions(memory, area, change)
   proved require memory.repack_count < Int.max_value()
   proved require memory.bytes_moved + memory.capacity() <= Int.max_value()
-  claim fails == (bytes_wanted(old change) > old memory.spare())
+  claim fails == (spare_wanted(old memory, area, old change) > old memory.spare())
+
+  // An area can count on its reserve, in any state that the other areas can bring about.
+  claim if bytes_added(old change) is some(count)
+      and old memory.size(area) + count <= old memory.reserve(area) {
+    succeeds and memory.has_same_layout(old memory)
+  }
+
   claim never panics
   claim terminates
   claim never allocates
@@ -41,6 +50,9 @@ pub fn make_change(edit memory: Memory, area: Size, take change: Change) {
     }
     :remove_range(from, to) => memory.remove_range(area, from, to)
     :truncate(size) => memory.truncate(area, size)
+    :set_reserve(reserve) => memory.set_reserve(area, reserve)
+    // allow(slow-guard): this function is only here to be proved, and never runs.
+    :set_reserves(reserves) => memory.set_reserves(reserves)
   }
 }
 
@@ -52,22 +64,35 @@ spec fn has_valid_positions(memory: Memory, area: Size, change: Change) -> Bool 
       source < memory.area_count() and from <= to <= memory.size(source)
     :insert(at, _) => at <= memory.size(area)
     :remove_range(from, to) => from <= to <= memory.size(area)
-    :push(_) | :extend(_) | :grow_by(_, _) | :pop | :pop_into(_) | :truncate(_) => true
+    :set_reserves(reserves) => every i, named in reserves {
+      named.0 < memory.area_count() and every j, other in reserves { i == j or named.0 != other.0 }
+    }
+    :push(_) | :extend(_) | :grow_by(_, _) | :pop | :pop_into(_) | :truncate(_) | :set_reserve(_) =>
+      true
   }
 }
 
-spec fn bytes_wanted(change: Change) -> Int {
+spec fn spare_wanted(memory: Memory, area: Size, change: Change) -> Int {
+  match change {
+    :set_reserve(reserve) => max(memory.size(area), reserve) - memory.occupied(area)
+    :set_reserves(reserves) => memory.rise_for(reserves)
+    else => (bytes_added(change) else 0) - max(memory.reserve(area) - memory.size(area), 0)
+  }
+}
+
+spec fn bytes_added(change: Change) -> Int? {
   match change {
     :push(_) => 1
     :extend(bytes) | :insert(_, bytes) => bytes.size
     :extend_from(_, from, to) => to - from
     :grow_by(count, _) => count
-    :pop | :pop_into(_) | :remove_range(_, _) | :truncate(_) => 0
+    :pop | :pop_into(_) | :remove_range(_, _) | :truncate(_) | :set_reserve(_) | :set_reserves(_) =>
+      none
   }
 }
 
-// The calls that describe the layout agree with each other: an area's bytes and then its gap reach
-// just to the next area, or to the end of the region.
+// The calls that describe the layout agree with each other: an area's bytes, its unused reserve and
+// then its gap reach just to the next area, or to the end of the region.
 pub fn layout_adds_up(memory: Memory, area: Size) -> Bool {
   require area < memory.area_count()
   claim result
@@ -78,8 +103,9 @@ pub fn layout_adds_up(memory: Memory, area: Size) -> Bool {
   next = if area + 1 < memory.area_count() { memory.start(area + 1) } else { memory.capacity() }
   memory.start(0) == 0
     and memory.size(area) == memory.bytes(area).size
-    and memory.start(area) + memory.size(area) + memory.gap(area) == next
+    and memory.start(area) + max(memory.size(area), memory.reserve(area)) + memory.gap(area) == next
     and memory.size(area) + memory.spare() <= memory.capacity()
+    and memory.reserve(area) <= memory.size(area) + memory.available(area) <= memory.capacity()
 }
 
 // `bytes` lends a place, so it can't have claims of its own. Whatever a caller does there, the area
@@ -88,6 +114,7 @@ pub fn overwrite_area(edit memory: Memory, area: Size, edited: [u8]) {
   require area < memory.area_count(), edited.size == memory.size(area)
   claim memory.bytes(area) == edited
   claim memory.keeps_other_areas(old memory, area) and memory.has_same_layout(old memory)
+  claim memory.has_same_reserves(old memory)
   claim never allocates
   claim never panics
 
@@ -98,6 +125,7 @@ pub fn overwrite_byte(edit memory: Memory, area: Size, at: Size, byte: u8) {
   require area < memory.area_count(), at < memory.size(area)
   claim memory.bytes(area) == (old memory.bytes(area)).with_item_at(at, byte)
   claim memory.keeps_other_areas(old memory, area) and memory.has_same_layout(old memory)
+  claim memory.has_same_reserves(old memory)
   claim never allocates
   claim never panics
 
@@ -108,7 +136,7 @@ pub fn overwrite_byte(edit memory: Memory, area: Size, at: Size, byte: u8) {
 pub fn overwrite_then_grow(edit memory: Memory, area: Size, edited: [u8], other: Size, more: [u8]) {
   require area < memory.area_count(), edited.size == memory.size(area)
   require other < memory.area_count(), other != area
-  claim fails == (more.size > old memory.spare())
+  claim fails == (more.size > old memory.available(other))
   claim memory.bytes(area) == edited
 
   memory.bytes(area).copy_from(edited)

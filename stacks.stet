@@ -301,6 +301,8 @@ pub fn Memory.set_reserves(edit self, reserves: [(Size, Size)]) fails Full {
   claim @has_same_contents(old self)
   claim never allocates
 
+  prove rise == layout.exact_rise(@areas, reserves)
+
   // Reserves that stop short of the next area can only take gaps, which are spare.
   needs_repack = reserves.any(((area, reserve)) => reserve > @areas[area].room())
   if needs_repack {
@@ -312,11 +314,19 @@ pub fn Memory.set_reserves(edit self, reserves: [(Size, Size)]) fails Full {
     }
   }
 
-  for (area, reserve) in reserves { @areas[area].reserve = reserve }
+  layout.set_reserves(edit @areas, reserves)
+  spec requested = @areas
   if needs_repack {
     layout.plan(edit @areas, @region.size)
+    spec planned = @areas
     @bytes_moved += shift.shift(edit @region, edit @areas)
     @repack_count += 1
+
+    // The shift left the gaps as they were planned.
+    prove gaps(@areas) == layout.planned_gaps(planned)
+    prove growths(old @areas, @areas) == requested.map(each => each.grown_since(each))
+  } else {
+    proof layout.sizes_fit(@areas, @region.size, @areas.size)
   }
 }
 
