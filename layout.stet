@@ -64,10 +64,7 @@ pub fn rise(areas: [Area], reserves: [(Size, Size)]) -> i128 {
   claim never panics
 
   var total: i128 = 0
-  for done, (index, reserve) in reserves {
-    invariant total == exact_rise(areas, reserves[..done])
-    invariant -done * (1 << 56) <= total <= done * (1 << 56)
-
+  for (index, reserve) in reserves {
     total += max(areas[index].size(), reserve) - areas[index].occupied()
   }
 
@@ -93,15 +90,8 @@ pub fn set_reserves(edit areas: [Area], reserves: [(Size, Size)]) {
 
   spec before = areas
   for done, (index, reserve) in reserves {
-    invariant every i, area in areas { area == Area { ..before[i], reserve: area.reserve } }
-    invariant every k in 0..done { areas[reserves[k].0].reserve == reserves[k].1 }
+    // No area is named twice, so those still to come are as they were.
     invariant every k in done..reserves.size { areas[reserves[k].0] == before[reserves[k].0] }
-    invariant every i, area in areas {
-      area.reserve == before[i].reserve or any named in reserves { named.0 == i }
-    }
-
-    invariant areas.sum(area => area.occupied())
-      == before.sum(area => area.occupied()) + exact_rise(before, reserves[..done])
 
     areas[index].reserve = reserve
   }

@@ -25,6 +25,8 @@ pub fn shift(edit region: [u8], edit areas: [Area]) -> Size {
   var moved = 0
   for index in 1..areas.size {
     invariant differ_only_in_place(first, areas) and are_apart(areas, region.size)
+
+    // The count is of just the areas that have left their first places.
     invariant moved == displaced(first, areas)
 
     // The areas so far are at or below their targets, so they're clear of this one's.
@@ -42,8 +44,10 @@ pub fn shift(edit region: [u8], edit areas: [Area]) -> Size {
 
   for index in reverse 1..areas.size {
     invariant differ_only_in_place(first, areas) and are_apart(areas, region.size)
-    invariant moved == displaced(first, areas)
     invariant have_same_bytes(first_region, first, region, areas)
+
+    // The count is of just the areas that have left their first places.
+    invariant moved == displaced(first, areas)
     invariant every i in 0..index { areas[i].start == min(first[i].start, target(first, i)) }
 
     // The later areas are all at their targets, so they're clear of this one's.
