@@ -32,6 +32,11 @@ var m = crowded(); var data = List.filled(9 * unit, u8(1)); m.bytes_moved
   m.pop_into(5, edit data[..2 * unit]); 2 * unit
   m.remove_range(5, unit, 2 * unit); unit
   m.pop(5); m.truncate(6, unit); 0
+  m.set_reserve(5, 4 * unit); m.grow_by(5, unit, 0); unit
+  m.set_reserve(5, 9 * unit); m.bytes_moved
+  m.set_reserves([(0, 6 * unit), (11, 6 * unit)]); m.bytes_moved
+  m.truncate(6, 0); m.set_reserve(6, 4 * unit); m.grow_by(0, 2 * unit, 0); m.bytes_moved + 2 * unit
+  m.set_reserves([(0, 10 * unit), (11, 10 * unit)]) catch _ {}; 0
 END
 }
 
@@ -40,7 +45,7 @@ report=$(measure '1 << 20'; measure '1 << 11')
 # With units of 1 MiB, nearly all the work is copying. The slack is for the loops over the areas,
 # and is a quarter of a unit. With units of 2 KiB, those loops should take just what they did
 # before, so the only slack is for the count's rounding.
-printf '%s\n' "$report" | awk -v cases=17 -v slack=262144 -v rounding=16 '
+printf '%s\n' "$report" | awk -v cases=22 -v slack=262144 -v rounding=16 '
   function check(i, copied, allowed) {
     if (expected[i] !~ /^[0-9]+$/ || copied > expected[i] + allowed || copied < expected[i] - allowed) {
       printf "copied about %d bytes in:%s\n", copied, line[i]

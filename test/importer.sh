@@ -33,7 +33,7 @@ prove_strictly <<'END'
 import local/stacks { Memory }
 
 fn main() {
-  count = 15 + Env.args().size % 100
+  count = 20 + Env.args().size % 100
   var memory = Memory(64, count), out = [u8(0); 2]
   memory.push(1, 'a') catch _ {}
   memory.extend(2, "bc") catch _ {}
@@ -45,6 +45,9 @@ fn main() {
   memory.remove_range(9, 0, memory.size(9))
   memory.truncate(10, 0)
   memory.bytes(11).fill(0)
-  Console.print("{memory.size(12)} {memory.gap(13)} {memory.start(count - 1)}")
+  memory.set_reserve(12, 8) catch _ {}
+  memory.set_reserves([(14, 99), (13, 2)]) catch full { Console.print("{full.wanted - full.spare}") }
+  Console.print("{memory.reserve(15)} {memory.available(16)}")
+  Console.print("{memory.size(17)} {memory.gap(18)} {memory.start(count - 1)}")
 }
 END
