@@ -10,6 +10,9 @@ pub data Area {
   reserve: Size = 0,  // A size that it can always grow to.
 } where start <= end
 
+// An area's number, and the reserve that it should have.
+pub data Reserve { area: Size, size: Size }
+
 pub fn Area.size(self) -> Size { @end - @start }
 
 // The bytes that no other area can have.
@@ -57,31 +60,31 @@ pub fn used(areas: [Area]) -> Int {
   areas.sum(area => area.occupied())
 }
 
-// How much more the areas would occupy with these reserves, given as (index, reserve).
-pub fn rise(areas: [Area], reserves: [(Size, Size)]) -> i128 {
-  proved require every named in reserves { named.0 < areas.size }
+// How much more the areas would occupy with these reserves.
+pub fn rise(areas: [Area], reserves: [Reserve]) -> i128 {
+  proved require every named in reserves { named.area < areas.size }
   claim result == exact_rise(areas, reserves)
   claim never panics
 
   var total: i128 = 0
-  for (index, reserve) in reserves {
-    total += max(areas[index].size(), reserve) - areas[index].occupied()
+  for named in reserves {
+    total += max(areas[named.area].size(), named.size) - areas[named.area].occupied()
   }
 
   total
 }
 
 // Records the reserves, even if that makes an area run into the next until they're planned again.
-pub fn set_reserves(edit areas: [Area], reserves: [(Size, Size)]) {
-  proved require every named in reserves { named.0 < areas.size }
+pub fn set_reserves(edit areas: [Area], reserves: [Reserve]) {
+  proved require every named in reserves { named.area < areas.size }
   proved require every j in 0..reserves.size {
-    every i in 0..j { reserves[i].0 != reserves[j].0 }
+    every i in 0..j { reserves[i].area != reserves[j].area }
   }
 
   claim every i, area in areas { area == Area { ..(old areas)[i], reserve: area.reserve } }
-  claim every named in reserves { areas[named.0].reserve == named.1 }
+  claim every named in reserves { areas[named.area].reserve == named.size }
   claim every i, area in areas {
-    area.reserve == (old areas)[i].reserve or any named in reserves { named.0 == i }
+    area.reserve == (old areas)[i].reserve or any named in reserves { named.area == i }
   }
 
   claim areas.sum(area => area.occupied())
@@ -89,11 +92,11 @@ pub fn set_reserves(edit areas: [Area], reserves: [(Size, Size)]) {
   claim never panics
 
   spec before = areas
-  for done, (index, reserve) in reserves {
+  for done, named in reserves {
     // No area is named twice, so those still to come are as they were.
-    invariant every k in done..reserves.size { areas[reserves[k].0] == before[reserves[k].0] }
+    invariant every k in done..reserves.size { areas[reserves[k].area] == before[reserves[k].area] }
 
-    areas[index].reserve = reserve
+    areas[named.area].reserve = named.size
   }
 }
 
@@ -289,8 +292,8 @@ pub spec fn is_garwicks_split(gaps: [Int], growths: [Int]) -> Bool {
   }
 }
 
-pub spec fn exact_rise(areas: [Area], reserves: [(Size, Size)]) -> Int {
-  reserves.sum(named => max(areas[named.0].size(), named.1) - areas[named.0].occupied())
+pub spec fn exact_rise(areas: [Area], reserves: [Reserve]) -> Int {
+  reserves.sum(named => max(areas[named.area].size(), named.size) - areas[named.area].occupied())
 }
 
 spec fn exact_share(bytes: Int, grown: Int, total_growth: Int) -> Int {

@@ -1,6 +1,6 @@
 // Rules that can't be claimed on one of Memory's own methods, stated on functions that call them as
 // a user would. This isn't a pub module, so users can't import it.
-import ./stacks { Memory }
+import ./stacks { Memory, Reserve }
 
 // The calls that change an area, with their other arguments.
 pub type Change =
@@ -14,7 +14,7 @@ pub type Change =
   | remove_range(Size, Size)
   | truncate(Size)
   | set_reserve(Size)
-  | set_reserves(List<(Size, Size)>)
+  | set_reserves(List<Reserve>)
 
 // A request that fits is met, and one that doesn't is refused. Nothing else can happen, since no
 // call panics, runs forever or needs more memory.
@@ -65,7 +65,8 @@ spec fn has_valid_positions(memory: Memory, area: Size, change: Change) -> Bool 
     :insert(at, _) => at <= memory.size(area)
     :remove_range(from, to) => from <= to <= memory.size(area)
     :set_reserves(reserves) => every i, named in reserves {
-      named.0 < memory.area_count() and every j, other in reserves { i == j or named.0 != other.0 }
+      named.area < memory.area_count()
+        and every j, other in reserves { i == j or named.area != other.area }
     }
     :push(_) | :extend(_) | :grow_by(_, _) | :pop | :pop_into(_) | :truncate(_) | :set_reserve(_) =>
       true

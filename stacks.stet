@@ -41,6 +41,9 @@ pub type Memory {
     before shift.move(_, _, moving, _) { shift.move(index: moving) never called }
   }
 
+// Names an area and its new reserve, as in `Reserve { area: 3, size: 20 }`.
+pub type Reserve = layout.Reserve
+
 // A call wanted more spare bytes than the whole memory has. Nothing was changed. Several reserves
 // together can want more than a Size holds.
 pub data Full { wanted: Int, spare: Size } where wanted >= 0
@@ -280,15 +283,15 @@ pub fn Memory.set_reserve(edit self, area: Size, reserve: Size) fails Full {
   claim @has_same_contents(old self)
   claim never allocates
 
-  @set_reserves([(area, reserve)])
+  @set_reserves([Reserve { area, size: reserve }])
 }
 
-// Sets several areas' reserves, given as (area, reserve) in any order, or none of them if they
-// don't all fit. What one area gives up can pay for another. No area may be named twice.
-pub fn Memory.set_reserves(edit self, reserves: [(Size, Size)]) fails Full {
-  require every i in 0..reserves.size { reserves[i].0 < @area_count() }
+// Sets several areas' reserves, in any order, or none of them if they don't all fit. What one area
+// gives up can pay for another. No area may be named twice.
+pub fn Memory.set_reserves(edit self, reserves: [Reserve]) fails Full {
+  require every i in 0..reserves.size { reserves[i].area < @area_count() }
   require every j in 0..reserves.size {
-    every i in 0..j { reserves[i].0 != reserves[j].0 }
+    every i in 0..j { reserves[i].area != reserves[j].area }
   }
 
   spec rise = (old self).rise_for(reserves)
@@ -304,7 +307,7 @@ pub fn Memory.set_reserves(edit self, reserves: [(Size, Size)]) fails Full {
   prove rise == layout.exact_rise(@areas, reserves)
 
   // Reserves that stop short of the next area can only take gaps, which are spare.
-  needs_repack = reserves.any(((area, reserve)) => reserve > @areas[area].room())
+  needs_repack = reserves.any(named => named.size > @areas[named.area].room())
   if needs_repack {
     (wanted, spare) = (layout.rise(@areas, reserves), @spare())
 
@@ -418,15 +421,16 @@ pub spec fn Memory.has_same_reserves(self, before: Memory) -> Bool {
 pub spec fn Memory.occupied(self, area: Size) -> Int { max(@size(area), @reserve(area)) }
 
 // The named areas have their new reserves, and the others have the ones that they had.
-pub spec fn Memory.has_reserves(self, before: Memory, reserves: [(Size, Size)]) -> Bool {
-  (every named in reserves { @reserve(named.0) == named.1 }) and every area in 0..@area_count() {
-    @reserve(area) == before.reserve(area) or any named in reserves { named.0 == area }
-  }
+pub spec fn Memory.has_reserves(self, before: Memory, reserves: [Reserve]) -> Bool {
+  (every named in reserves { @reserve(named.area) == named.size })
+    and every area in 0..@area_count() {
+      @reserve(area) == before.reserve(area) or any named in reserves { named.area == area }
+    }
 }
 
 // How much these reserves would raise the total that the areas occupy.
-pub spec fn Memory.rise_for(self, reserves: [(Size, Size)]) -> Int {
-  reserves.sum(((area, reserve)) => max(@size(area), reserve) - @occupied(area))
+pub spec fn Memory.rise_for(self, reserves: [Reserve]) -> Int {
+  reserves.sum(named => max(@size(named.area), named.size) - @occupied(named.area))
 }
 
 // The refusal of `count` more bytes for an area wants just those that its reserve doesn't cover.

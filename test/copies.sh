@@ -14,6 +14,7 @@ measure() {
   stet eval stacks.stet --cost <<END
 const unit = $1
 fn crowded() -> Memory { var m = Memory(48 * unit); for area in 0..12 { m.grow_by(area, 3 * unit, u8(area)) }; m }
+fn both_ends(size: Size) -> [Reserve; 2] { [Reserve { area: 0, size }, Reserve { area: 11, size }] }
 var m = crowded(); var data = List.filled(9 * unit, u8(1)); m.bytes_moved
   m.bytes_moved
   data.copy_items(0, unit, 8 * unit); 8 * unit
@@ -34,9 +35,9 @@ var m = crowded(); var data = List.filled(9 * unit, u8(1)); m.bytes_moved
   m.pop(5); m.truncate(6, unit); 0
   m.set_reserve(5, 4 * unit); m.grow_by(5, unit, 0); unit
   m.set_reserve(5, 9 * unit); m.bytes_moved
-  m.set_reserves([(0, 6 * unit), (11, 6 * unit)]); m.bytes_moved
+  m.set_reserves(both_ends(6 * unit)); m.bytes_moved
   m.truncate(6, 0); m.set_reserve(6, 4 * unit); m.grow_by(0, 2 * unit, 0); m.bytes_moved + 2 * unit
-  m.set_reserves([(0, 10 * unit), (11, 10 * unit)]) catch _ {}; 0
+  m.set_reserves(both_ends(10 * unit)) catch _ {}; 0
 END
 }
 

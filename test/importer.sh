@@ -30,7 +30,7 @@ readme_block text | diff - printed
 # even one that's refused. Each call names a later area, so that it can't learn this from the
 # `require` of the one before.
 prove_strictly <<'END'
-import local/stacks { Memory }
+import local/stacks { Memory, Reserve }
 
 fn main() {
   count = 20 + Env.args().size % 100
@@ -46,7 +46,8 @@ fn main() {
   memory.truncate(10, 0)
   memory.bytes(11).fill(0)
   memory.set_reserve(12, 8) catch _ {}
-  memory.set_reserves([(14, 99), (13, 2)]) catch full { Console.print("{full.wanted - full.spare}") }
+  reserves = [Reserve { area: 14, size: 99 }, Reserve { area: 13, size: 2 }]
+  memory.set_reserves(reserves) catch full { Console.print("{full.wanted - full.spare}") }
   Console.print("{memory.reserve(15)} {memory.available(16)}")
   Console.print("{memory.size(17)} {memory.gap(18)} {memory.start(count - 1)}")
 }

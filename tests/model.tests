@@ -1,7 +1,7 @@
 // Runs the package beside a plain version, which keeps a separate list for each area, and checks
 // the rules in NOTES.md after every step. It sees only what a user of the package would.
 import random
-import stacks { Full, Memory }
+import stacks { Full, Memory, Reserve }
 
 // A step's areas and positions are taken modulo the number that there are.
 type Action =
@@ -49,7 +49,7 @@ fn Model.growth(self, area: Int) -> Int {
 fn take_step(edit memory: Memory, edit model: Model, step: Step) {
   area = Int(step.area) % model.areas.size
   before = copy memory
-  var contents = copy model.areas[area], reserves = List<(Size, Size)>()
+  var contents = copy model.areas[area], reserves = List<Reserve>()
   refusal = refusal_of(() => match step.action {
     :push(byte) => {
       contents.push(byte)
@@ -101,13 +101,15 @@ fn take_step(edit memory: Memory, edit model: Model, step: Step) {
       memory.bytes(area)[from..to].reverse()
     }
     :set_reserve(reserve) => {
-      reserves.push((area, reserve))
+      reserves.push(Reserve { area, size: reserve })
       memory.set_reserve(area, reserve)
     }
     :set_reserves(picks) => {
       for (pick, reserve) in picks {
         named = Int(pick) % model.areas.size
-        if reserves.all(earlier => earlier.0 != named) { reserves.push((named, reserve)) }
+        if reserves.all(earlier => earlier.area != named) {
+          reserves.push(Reserve { area: named, size: reserve })
+        }
       }
 
       memory.set_reserves(reserves)
@@ -116,7 +118,7 @@ fn take_step(edit memory: Memory, edit model: Model, step: Step) {
 
   var next = copy model
   next.areas[area] = contents
-  for (named, reserve) in reserves { next.reserves[named] = reserve }
+  for named in reserves { next.reserves[named.area] = named.size }
   wanted = model.spare() - next.spare()
   if wanted > model.spare() {
     expect refusal == Full { wanted, spare: model.spare() } and memory == before

@@ -1,6 +1,6 @@
 // Worked examples of reserves. Most use a memory of 100 bytes in 4 areas.
 import sim
-import stacks { Full, Memory }
+import stacks { Full, Memory, Reserve }
 import tasks
 
 fn starts(memory: Memory) -> List<Int> { List.filled_by(memory.area_count(), i => memory.start(i)) }
@@ -9,6 +9,10 @@ fn gaps(memory: Memory) -> List<Int> { List.filled_by(memory.area_count(), i => 
 
 fn reserves(memory: Memory) -> List<Int> {
   List.filled_by(memory.area_count(), i => memory.reserve(i))
+}
+
+fn named(pairs: [(Size, Size)]) -> List<Reserve> {
+  pairs.map(((area, size)) => Reserve { area, size })
 }
 
 fn counting(size: Size) -> List<u8> { List.filled_by(size, n => u8(n)) }
@@ -104,7 +108,7 @@ test "every way of adding bytes uses the reserve first" {
 
 test "several reserves cause one repack, which shares evenly if nothing has grown" {
   var memory = Memory(100, 4)
-  memory.set_reserves([(0, 30), (3, 28)])
+  memory.set_reserves(named([(0, 30), (3, 28)]))
   expect memory.repack_count == 1 and memory.bytes_moved == 0
   expect gaps(memory) == [11, 11, 10, 10] and starts(memory) == [0, 41, 52, 62]
 }
@@ -114,10 +118,10 @@ test "what one area gives up can pay for another, and a refusal lowers nothing" 
   memory.set_reserve(0, 20)
   memory.extend(1, counting(80))
   before = copy memory
-  expect memory.set_reserves([(0, 5), (2, 10), (3, 6)]) fails Full { wanted: 1, spare: 0 }
+  expect memory.set_reserves(named([(0, 5), (2, 10), (3, 6)])) fails Full { wanted: 1, spare: 0 }
   expect reserves(memory) == [20, 0, 0, 0] and memory == before
 
-  memory.set_reserves([(2, 10), (3, 5), (0, 5)])
+  memory.set_reserves(named([(2, 10), (3, 5), (0, 5)]))
   expect memory.repack_count == before.repack_count + 1
   expect memory.bytes_moved == before.bytes_moved + 80
   expect starts(memory) == [0, 5, 85, 95] and memory.bytes(1) == counting(80)
@@ -129,8 +133,8 @@ test "a reserve that's lowered below its area's size doesn't give up the content
   memory.set_reserve(0, 20)
   memory.grow_by(0, 15, 0)
   memory.grow_by(1, 80, 0)
-  expect memory.set_reserves([(0, 0), (1, 86)]) fails Full { wanted: 1, spare: 0 }
-  memory.set_reserves([(0, 0), (1, 85)])
+  expect memory.set_reserves(named([(0, 0), (1, 86)])) fails Full { wanted: 1, spare: 0 }
+  memory.set_reserves(named([(0, 0), (1, 85)]))
   expect starts(memory) == [0, 15, 100, 100]
 }
 
@@ -140,10 +144,10 @@ test "naming no areas changes nothing" {
   expect memory == repacked_for_a_reserve()
 }
 
-fn panics(named: [(Size, Size)]) -> Bool {
+fn panics(pairs: [(Size, Size)]) -> Bool {
   tasks.isolated(() => {
     var memory = Memory(100, 4)
-    memory.set_reserves(named) catch _ {}
+    memory.set_reserves(named(pairs)) catch _ {}
   }) catch stop {
     return stop.reason is :panic
   }
@@ -160,7 +164,7 @@ test "naming an area twice, or one that doesn't exist, panics even if the call w
 
 test "huge reserves are refused like any others" {
   var memory = Memory(100, 200)
-  huge = List<(Size, Size)>.filled_by(200, area => (area, 1 << 56))
+  huge = List.filled_by(200, area => Reserve { area, size: 1 << 56 })
   expect memory.set_reserves(huge[..127]) fails full and full.wanted == 127 << 56
   expect memory.set_reserves(huge) fails most and most.wanted == Int.max_value()
   expect memory == Memory(100, 200)
@@ -169,7 +173,7 @@ test "huge reserves are refused like any others" {
 test "areas that take turns within their reserves never repack" {
   var memory = Memory(24_000)
   memory.grow_by(5, 12_000, 0)
-  memory.set_reserves([(0, 200), (11, 200)])
+  memory.set_reserves(named([(0, 200), (11, 200)]))
   (repacks, moved) = (memory.repack_count, memory.bytes_moved)
   for turn in 0..1000 {
     area = if turn % 2 == 0 { 0 } else { 11 }
