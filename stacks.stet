@@ -45,7 +45,8 @@ pub type Memory {
 pub type Reserve = layout.Reserve
 
 // A call wanted more spare bytes than the whole memory has. Nothing was changed. Several reserves
-// together can want more than a Size holds.
+// together can want more than a Size holds. The calls that add bytes each have a short claim that
+// bounds `wanted`, so that an importer can still use it as a Size.
 pub data Full { wanted: Int, spare: Size } where wanted >= 0
 
 Full is Shown {
@@ -136,6 +137,7 @@ pub inline fn Memory.push(edit self, area: Size, byte: u8) fails Full {
   require area < @area_count()
   claim fails == (1 > old @available(area))
   claim if fails full { full.describes(old self, area, 1) }
+  claim if fails full { full.wanted <= 1 }
   claim if fails { identical(self, old self) } else { @bytes(area) == old @bytes(area) + [byte] }
   claim @keeps_other_areas(old self, area)
   claim never allocates
@@ -149,6 +151,7 @@ pub inline fn Memory.extend(edit self, area: Size, bytes: [u8]) fails Full {
   require area < @area_count()
   claim fails == (bytes.size > old @available(area))
   claim if fails full { full.describes(old self, area, bytes.size) }
+  claim if fails full { full.wanted <= bytes.size }
   claim if fails { identical(self, old self) } else { @bytes(area) == old @bytes(area) + bytes }
   claim @keeps_other_areas(old self, area)
   claim never allocates
@@ -163,6 +166,7 @@ pub fn Memory.extend_from(edit self, area: Size, source: Size, from: Size, to: S
   require area < @area_count(), source < @area_count(), from <= to <= @size(source)
   claim fails == (to - from > old @available(area))
   claim if fails full { full.describes(old self, area, to - from) }
+  claim if fails full { full.wanted <= to - from }
   claim if fails {
     identical(self, old self)
   } else {
@@ -181,6 +185,7 @@ pub fn Memory.grow_by(edit self, area: Size, count: Size, byte: u8) fails Full {
   require area < @area_count()
   claim fails == (count > old @available(area))
   claim if fails full { full.describes(old self, area, count) }
+  claim if fails full { full.wanted <= count }
   claim if fails {
     identical(self, old self)
   } else {
@@ -199,6 +204,7 @@ pub fn Memory.insert(edit self, area: Size, at: Size, bytes: [u8]) fails Full {
   require area < @area_count(), at <= @size(area)
   claim fails == (bytes.size > old @available(area))
   claim if fails full { full.describes(old self, area, bytes.size) }
+  claim if fails full { full.wanted <= bytes.size }
   claim if fails {
     identical(self, old self)
   } else {
@@ -339,6 +345,7 @@ inline fn Memory.lengthen(edit self, area: Size, wanted: Size) -> Size fails Ful
   require area < @area_count()
   claim fails == (wanted > old @available(area))
   claim if fails full { full.describes(old self, area, wanted) }
+  claim if fails full { full.wanted <= wanted }
   claim if fails { identical(self, old self) }
   claim if succeeds {
     @size(area) == old @size(area) + wanted
@@ -366,6 +373,7 @@ fn Memory.repack(edit self, area: Size, wanted: Size) fails Full {
   require area < @area_count()
   claim fails == (wanted > old @available(area))
   claim if fails full { full.describes(old self, area, wanted) }
+  claim if fails full { full.wanted <= wanted }
   claim if fails {
     identical(self, old self)
   } else {

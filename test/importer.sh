@@ -26,6 +26,20 @@ stet build
 tmp/main > printed
 readme_block text | diff - printed
 
+# What's wanted by a refusal to add bytes can still be used as a Size.
+prove_strictly <<'END'
+import local/stacks { Memory }
+
+fn main() {
+  var memory = Memory(64), text = Env.args().size.text()
+  memory.push(1, 'a') catch full { memory.truncate(0, full.wanted) }
+  memory.extend(1, text) catch full { memory.truncate(0, full.wanted) }
+  memory.extend_from(1, 2, 0, memory.size(2)) catch full { memory.truncate(0, full.wanted) }
+  memory.grow_by(1, text.size, 0) catch full { memory.truncate(0, full.wanted) }
+  memory.insert(1, 0, text) catch full { memory.truncate(0, full.wanted) }
+}
+END
+
 # However many areas a memory is made with, a caller still knows that they exist after any call,
 # even one that's refused. Each call names a later area, so that it can't learn this from the
 # `require` of the one before.
