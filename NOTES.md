@@ -14,17 +14,11 @@
 8. Setting reserves happens whole or not at all, and never changes any area's bytes.
 
 ## Other rules
-- An area's reserve is 0 at first, and stays as it was last set, however the area grows or shrinks. It may be below the area's size.
-- An area occupies its size or its reserve, whichever is larger. Its gap lies between that and the next area, and the spare bytes are those that no area occupies.
-- Unused reserve isn't contents. It can't be read or popped, and a repack doesn't copy it or count it as moved.
-- An area can take its unused reserve plus the spare bytes. It uses the reserve first, and a refusal gives the rest as the number wanted.
-- Setting reserves is refused exactly when it would raise the total occupied by more than the spare bytes, and that rise is the number wanted. Naming no areas does nothing, and naming one twice, or one that doesn't exist, panics.
-- Nine tenths of the spare bytes are shared by growth, and the rest evenly. If no area has grown, they're all shared evenly.
-- An area's growth is how far its size is above both its size at the last repack and its present reserve. The request that caused this repack counts, and so do the reserves that it sets. So an area that shrank, or that grew and shrank back, has grown by 0, and bytes that filled a reserve become growth if it's lowered before the next repack.
+- Growth is net, and counts the request that caused this repack and any reserves that it sets. So an area that shrank, or that grew and shrank back, has grown by 0, and bytes that filled a reserve become growth if it's lowered before the next repack.
 - The unit of rounding is one byte.
 - A gap is measured after the request that caused the repack has been met.
 - Bytes that don't divide evenly go to the first areas, one each.
-- A call repacks, once, exactly when it's met and an area would otherwise run into the next or past the end, counting its reserve. Shrinking an area or lowering a reserve never repacks.
+- Shrinking an area or lowering a reserve never repacks, and a `set_reserves` that names no areas does nothing.
 - `bytes_moved` counts repacking alone. It leaves out the bytes being added, and those that `insert` and `remove_range` slide within their own area.
 - The table of areas is kept beside the region, at 40 bytes an area, and doesn't come out of the capacity.
 - `repack_count` and `bytes_moved` never wrap or stop counting. A repack that would take either past 2^63 - 1 panics.

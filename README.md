@@ -1,8 +1,8 @@
 # stacks
 
-Keeps a dozen growing areas of bytes, or any other number, in one region of fixed size. Each area is always in one piece, and any of them can use any spare byte.
+Keeps a dozen growing areas of bytes, or any other number, in one region of fixed size. Each area is always in one piece, and any of them can use any spare byte. An area can also reserve room that it can count on.
 
-The areas lie end to end with gaps between them. When one hits its neighbor, the memory is repacked in place by Garwick's method: nine tenths of the spare bytes go to the areas in proportion to their growth since the last repack, and the rest is shared evenly.
+The areas lie end to end with gaps between them. When one hits its neighbor, the memory is repacked in place by Garwick's method: nine tenths of the spare bytes go to the areas in proportion to their growth since the last repack, and the rest is shared evenly. If no area has grown, they're all shared evenly.
 
 ## Using it
 Add this folder to your project with `stet add DIR local/stacks`, and then:
@@ -37,39 +37,153 @@ Disp X
 | `extend_from(area, source, from, to)` | Adds bytes that are already in the memory. Passing them to `extend` would make your program copy them first. |
 | `insert(area, at, bytes)`, `remove_range(area, from, to)` | Edit the middle of an area. |
 | `pop(area)`, `pop_into(area, edit out)`, `truncate(area, size)` | Remove from the end of an area. |
+| `set_reserve(area, size)`, `set_reserves([Reserve { area, size }, …])` | Set the size that an area can always grow to, for one area or several at once. |
+| `reserve(area)`, `available(area)` | Give an area's reserve, and how many more bytes it could take now. |
 | `size(area)`, `gap(area)`, `start(area)`, `spare()`, `capacity()`, `area_count()` | Describe the layout. |
 | `repack_count`, `bytes_moved` | Total the repacks so far. Subtract two readings to see what one call moved. |
 
-A call that adds bytes fails with `Full` if they don't fit. An area or a position that doesn't exist is the caller's mistake, and panics.
+A call that adds bytes or sets reserves fails with `Full` if they don't fit. An area or a position that doesn't exist is the caller's mistake, and panics. So is naming an area twice in `set_reserves`.
 
 demo/main.stet draws a calculator's memory as it fills. Build it with `stet build demo/main.stet -o tmp/demo`, and run tmp/demo.
+
+## Reserves
+An area's reserve is a size that it can always grow to. It's 0 at first, and stays until you set it again, however the area grows or shrinks.
+- An area *occupies* its size or its reserve, whichever is larger. Its gap lies between that and the next area, and the spare bytes are those that no area occupies.
+- Unused reserve isn't contents. It can't be read or popped, and a repack doesn't copy it.
+- Adding bytes uses the unused reserve first. Only the rest needs spare bytes, and a refusal gives that rest as `wanted`.
+- Setting reserves is refused if it would raise the total occupied by more than the spare bytes, and that rise is `wanted`. So what one area gives up in a call can pay for another. A reserve may be below its area's size.
+- An area's growth is how far its size is above both its size at the last repack and its present reserve. So neither raising a reserve nor filling one is growth.
+
+### Keep room for the input line
+Once lists fill the memory, the input line couldn't take the command that deletes one. With a reserve it can, every time.
+
+```stet
+import local/stacks { Memory }
+
+const list = 0
+const input = 1
+
+fn main() {
+  var memory = Memory(100)
+  memory.set_reserve(input, 20)
+  memory.grow_by(list, memory.available(list), 0)
+
+  memory.extend(input, "DelVar L1")
+  Console.print("{memory.bytes(input).utf8_lossy()}, with {memory.spare()} spare")
+  memory.truncate(input, 0)
+  Console.print("the list can take {memory.available(list)}, and the input {memory.available(input)}")
+}
+```
+```text
+DelVar L1, with 0 spare
+the list can take 0, and the input 20
+```
+
+### Stop stacks from taking each other's gaps
+Reserve the depth that each stack usually reaches. It then rises and falls with no repack.
+
+```stet
+import local/stacks { Memory, Reserve }
+
+const operands = 0
+const list = 5
+const operators = 11
+
+fn main() {
+  for size in [0, 200] {
+    var memory = Memory(24_000)
+    memory.grow_by(list, 12_000, 0)
+    memory.set_reserves([Reserve { area: operands, size }, Reserve { area: operators, size }])
+
+    for turn in 0..1000 {
+      stack = if turn % 2 == 0 { operands } else { operators }
+      memory.grow_by(stack, 200, 0)
+      memory.truncate(stack, 0)
+    }
+
+    Console.print("{memory.repack_count} repacks moved {memory.bytes_moved} bytes")
+  }
+}
+```
+```text
+1001 repacks moved 12000000 bytes
+2 repacks moved 12000 bytes
+```
+With the reserves, both repacks come before the first turn.
+
+### Grow several areas, or none
+Reserve all that a step needs in one call, and put the reserves back afterward. Only that first call can be refused, and then there's nothing to undo.
+
+```stet
+import local/stacks { Memory, Reserve }
+
+const history = 0
+const list = 1
+
+// A reserve that covers `more` bytes. It's never lower than the present one, since putting that
+// back could then be refused.
+fn room_for(memory: Memory, area: Size, more: Size) -> Reserve {
+  require area < memory.area_count()
+
+  needed = Size.of(memory.size(area) + more) else panic("no memory is that large")
+  Reserve { area, size: max(needed, memory.reserve(area)) }
+}
+
+fn record(edit memory: Memory, line: Str, value: [u8]) {
+  require list < memory.area_count()
+
+  (for_history, for_list) = (memory.reserve(history), memory.reserve(list))
+  memory.set_reserves([room_for(memory, history, line.size), room_for(memory, list, value.size)])
+  memory.extend(history, line)
+  memory.extend(list, value)
+  memory.set_reserve(history, for_history)
+  memory.set_reserve(list, for_list)
+}
+
+fn main() {
+  var memory = Memory(16)
+  record(edit memory, "6*7=42", u32(42).le_bytes())
+  record(edit memory, "2+3=5", u32(5).le_bytes()) catch full { Console.print("{full}") }
+  Console.print("{memory.bytes(history).utf8_lossy()}, and {memory.size(list)} bytes of list")
+}
+```
+```text
+out of memory: wanted 9 bytes, with 6 spare
+6*7=42, and 4 bytes of list
+```
 
 ## Speed
 A push and its pop take about 3 ns together, much as a separate List for each area would (bench/main.stet). Repacks come faster as the memory nears full: filling 32 KiB a byte at a time took 1 repack to reach 90%, and 35 to reach the last byte, which moved 18 times the memory's size in all. With 1,000 areas in place of 12, the same fill took 3,558 repacks.
 
-An area that hasn't grown since the last repack keeps a gap of only about 1/120 of the spare bytes, if there are 12 areas. So two areas that take turns to hold something larger than that can cause a repack at every turn, even with half the memory spare. Keep such short-lived values in one area.
+An area that hasn't grown since the last repack keeps a gap of only about 1/120 of the spare bytes, if there are 12 areas. So two areas that take turns to hold something larger than that can cause a repack at every turn, even with half the memory spare. Give those areas reserves, as above.
+
+`set_reserves` compares each pair of the areas that it names, to see that none is named twice. That's nothing for a dozen, but naming 100,000 in one call took 3 seconds. Stet leaves the check out where it can prove it, and otherwise gives the caller a `slow-guard` warning.
 
 ## What's proved
 These hold for any capacity and any number of areas from 1 up. They're claimed in stacks.stet and proved.stet.
-- A request that fits is met. Growth is refused exactly when the whole memory has too few spare bytes. A refusal changes nothing, and its `Full` has the number of bytes that were wanted and the number that are spare.
-- No call in the table panics or runs forever, if its areas and positions exist.
+- A request that fits is met. Growth is refused exactly when it's more than `available` gives, which is the area's unused reserve plus the spare bytes. A refusal changes nothing, and its `Full` has the number of bytes that were wanted beyond the reserve, and the number that are spare.
+- Adding bytes that leave an area within its reserve is never refused, never repacks and moves no area, whatever the other areas have done.
+- Setting reserves is refused exactly when it would raise the total occupied by more than the spare bytes, and then it changes nothing and its `Full` has that rise. Otherwise it sets every reserve that it names and no other. It never changes any area's bytes.
+- A reserve is 0 at first, and no other call changes it.
+- No call in the table panics or runs forever, if its areas and positions exist and no area is named twice.
 - Each call changes its area's contents just as the table says, and leaves every other area's as they were, whether or not it repacks. Areas never overlap.
 - Writing to an area through `bytes` changes just the bytes that were written, and they survive later repacks like any others.
-- `start`, `size` and `gap` account for the whole region, with each area beginning where the last one's gap ends. The first gaps are equal, apart from odd bytes, which go to the first areas.
-- A call repacks exactly when its area outgrows its gap and the request fits, and then only once.
+- `start`, `size`, `reserve` and `gap` account for the whole region, with each area beginning where the last one's gap ends. The first gaps are equal, apart from odd bytes, which go to the first areas.
+- A call repacks exactly when it's met and an area would otherwise run into the next or past the end, counting its reserve, and then only once.
 - A call that repacks asks for each area to be moved at most once, and `bytes_moved` rises by exactly the bytes held by the areas that it put somewhere else.
 - A repack shares nine tenths of the spare bytes in proportion to growth, rounding down, and the rest evenly. So an area that grew at least as much as another has a gap that's at most one byte smaller.
 - Once the memory is made, no call in the table allocates, even when it repacks.
 
 ### Where the proofs stop
 - The proof that a call doesn't panic supposes that the totals have room: `repack_count` is below 2^63 - 1, and `bytes_moved` is at least the capacity below that. A total that overflows panics.
+- If the reserves in one call want more than 2^63 - 1 bytes, the refusal's `wanted` is 2^63 - 1.
 - Making a memory that's too large for the machine stops the program as out of memory. It doesn't fail with `Full`.
 - The proofs count calls of the function that moves an area, and can't see the copies themselves. That it copies the area only once, and that nothing else copies more than it should, is only tested.
 - Edits through `bytes` are proved for writing one byte and for overwriting the whole area.
 
 ## What's only tested or checked
-That an area or a position exists is checked on every call. Some checks on indexes and overflow also stay in the built code, and Stet lists them as unproved guards when you add the package. Apart from those on the two totals, the proofs show that a valid call can't fail them. A program that adds the package can say `must only panic explicitly`, which test/importer.sh tries with the example above, but not `must not panic`.
+That an area or a position exists, and that no area is named twice, is checked on every call. Some checks on indexes and overflow also stay in the built code, and Stet lists them as unproved guards when you add the package. Apart from those on the two totals, the proofs show that a valid call can't fail them. A program that adds the package can say `must only panic explicitly`, which test/importer.sh tries with the examples above, but not `must not panic`.
 
-test/copies.sh measures the work of each call that adds or removes bytes, including repacks that move areas up, down and both ways, and checks that it matches `bytes_moved` plus the bytes that the call adds, pops or slides. It uses areas of 3 MiB and of 6 KiB. It can't see a copy of less than 2 KiB, so nothing would catch an extra one that's only made for areas that small.
+test/copies.sh measures the work of each call that adds or removes bytes or sets reserves, including repacks that move areas up, down and both ways, and checks that it matches `bytes_moved` plus the bytes that the call adds, pops or slides. It uses areas of 3 MiB and of 6 KiB. It can't see a copy of less than 2 KiB, so nothing would catch an extra one that's only made for areas that small.
 
 The wording of `Full`'s message, other ways to edit through `bytes` (such as `reverse` and `fill`) and the demo are only tested. The tests also run every call beside a plain list for each area, and take one memory through 100,000 repacks.

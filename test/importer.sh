@@ -10,9 +10,10 @@ cd "$scratch"
 stet new . tool empty > /dev/null
 stet add "$package" local/stacks > /dev/null
 
-# Prints README.md's block of code in the given language.
+# Prints README.md's nth block of code in the given language.
 readme_block() {
-  awk -v fence="\`\`\`$1" '/^```/ { inside = ($0 == fence); next } inside' "$package/README.md"
+  awk -v fence="\`\`\`$1" -v n="$2" \
+    '/^```/ { inside = ($0 == fence && ++seen == n); next } inside' "$package/README.md"
 }
 
 # Reads a program, and checks that it could be released with none of its own guards left.
@@ -21,10 +22,13 @@ prove_strictly() {
   stet prove
 }
 
-readme_block stet | prove_strictly
-stet build
-tmp/main > printed
-readme_block text | diff - printed
+examples=$(grep -c '^```stet$' "$package/README.md")
+for n in $(seq "$examples"); do
+  readme_block stet "$n" | prove_strictly
+  stet build
+  tmp/main > printed
+  readme_block text "$n" | diff - printed
+done
 
 # What's wanted by a refusal to add bytes can still be used as a Size.
 prove_strictly <<'END'
