@@ -1,7 +1,7 @@
 # Notes
 
 ## Open questions
-- What should a refusal say when the reserves in one call want more than 2^63 - 1 bytes? That takes at least 128 areas, with reserves near the largest Size. The call is refused like any other, but `wanted` is an Int, so it reads 2^63 - 1. The alternative is to make it an i128, which would break programs that calculate with it.
+- What should `replace_range` do when the new bytes don't fit? Removing and then inserting would lose the old bytes before the refusal, but rule 1 says that a refusal changes nothing, so the old bytes stay. For the same reason, `spare` is what's spare now, and `wanted` is the net growth that the reserve doesn't cover. The two calls would add the bytes that the removal freed to both numbers. The same requests are refused either way, and by the same shortfall.
 
 ## Rules that must always hold
 1. A request that fits is met. I'm refused room only when the whole memory has too few spare bytes for what my unused reserve doesn't cover, and a refusal changes nothing and tells me how many I wanted and how many are spare.
@@ -12,6 +12,8 @@
 6. Nothing uses a second buffer. Once the memory is made, no call allocates.
 7. Adding bytes that leave an area within its reserve is never refused, never repacks and moves no other area, whatever the other areas have done.
 8. Setting reserves happens whole or not at all, and never changes any area's bytes.
+9. Once I've replaced a range, the area holds the bytes that were before it, then the new bytes, then those that were after it.
+10. Replacing never changes another area's bytes, or any area's reserve.
 
 ## Other rules
 - Growth is net, and counts the request that caused this repack and any reserves that it sets. So an area that shrank, or that grew and shrank back, has grown by 0, and bytes that filled a reserve become growth if it's lowered before the next repack.
@@ -19,6 +21,8 @@
 - A gap is measured after the request that caused the repack has been met.
 - Bytes that don't divide evenly go to the first areas, one each.
 - Shrinking an area or lowering a reserve never repacks, and a `set_reserves` that names no areas does nothing.
-- `bytes_moved` counts repacking alone. It leaves out the bytes being added, and those that `insert` and `remove_range` slide within their own area.
+- `bytes_moved` counts repacking alone. It leaves out the bytes being added, and those that `insert`, `remove_range` and `replace_range` slide within their own area.
+- A replacement that fits leaves the same contents, starts, gaps, spare bytes and number of repacks as removing the range and then inserting there. If its repack moves the area being edited, that area is moved and counted at the size it had before the call.
+- Apart from any repack, a replacement slides the bytes after its range at most once, and not at all if the lengths are equal. The bytes before the range don't slide.
 - The table of areas is kept beside the region, at 40 bytes an area, and doesn't come out of the capacity.
 - `repack_count` and `bytes_moved` never wrap or stop counting. A repack that would take either past 2^63 - 1 panics.

@@ -317,7 +317,7 @@ pub fn Memory.set_reserves(edit self, reserves: [Reserve]) fails Full {
   if needs_repack {
     (wanted, spare) = (layout.rise(@areas, reserves), @spare())
 
-    // It takes 128 huge reserves to want more than an Int can say. NOTES.md has this as a question.
+    // It takes 128 huge reserves to want more than an Int can say, and then it says its most.
     if wanted > spare {
       fail Full { wanted: Int(min(wanted, Int.max_value())), spare }
     }
