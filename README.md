@@ -36,6 +36,7 @@ Disp X
 | `push(area, byte)`, `extend(area, bytes)`, `grow_by(area, count, byte)` | Add to the end of an area. |
 | `extend_from(area, source, from, to)` | Adds bytes that are already in the memory. Passing them to `extend` would make your program copy them first. |
 | `insert(area, at, bytes)`, `remove_range(area, from, to)` | Edit the middle of an area. |
+| `replace_range(area, from, to, bytes)` | Replaces a range with any number of new bytes. Only the net growth needs room, and if it's refused, the old bytes stay. |
 | `pop(area)`, `pop_into(area, edit out)`, `truncate(area, size)` | Remove from the end of an area. |
 | `set_reserve(area, size)`, `set_reserves([Reserve { area, size }, …])` | Set the size that an area can always grow to, for one area or several at once. |
 | `reserve(area)`, `available(area)` | Give an area's reserve, and how many more bytes it could take now. |

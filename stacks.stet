@@ -220,6 +220,30 @@ pub fn Memory.insert(edit self, area: Size, at: Size, bytes: [u8]) fails Full {
   @region[place..place + bytes.size].copy_from(bytes)
 }
 
+// Replaces bytes from..to of an area with `bytes`, which may be more, fewer or as many. Only the
+// net growth needs room, and if that doesn't fit, the old bytes stay.
+pub fn Memory.replace_range(edit self, area: Size, from: Size, to: Size, bytes: [u8]) fails Full {
+  require area < @area_count(), from <= to <= @size(area)
+  claim fails == (bytes.size - (to - from) > old @available(area))
+  claim if fails full { full.describes(old self, area, bytes.size - (to - from)) }
+  claim if fails full { full.wanted <= bytes.size }
+  claim if fails {
+    identical(self, old self)
+  } else {
+    @bytes(area) == (old @bytes(area))[..from] + bytes + (old @bytes(area))[to..]
+  }
+
+  claim @keeps_other_areas(old self, area)
+  claim never allocates
+
+  (change, rest) = (bytes.size - (to - from), @size(area) - to)
+  if change > 0 { _ = @lengthen(area, change) } else { @areas[area].end += change }
+
+  start = @areas[area].start
+  if change != 0 { @region.copy_items(start + to, start + to + change, rest) }
+  @region[start + from..start + from + bytes.size].copy_from(bytes)
+}
+
 // Removes an area's last byte and returns it, or returns none if the area is empty.
 pub fn Memory.pop(edit self, area: Size) -> u8? {
   require area < @area_count()
