@@ -10,6 +10,7 @@ type Action =
   | extend_from(u8, u8, u8)
   | grow_by(u8, u8)
   | insert(u8, List<u8>)
+  | replace_range(u8, u8, List<u8>)
   | pop
   | pop_into(u8)
   | remove_range(u8, u8)
@@ -73,6 +74,11 @@ fn take_step(edit memory: Memory, edit model: Model, step: Step) {
       at = Int(pick) % (contents.size + 1)
       contents = concat([contents[..at], bytes[..], contents[at..]])
       memory.insert(area, at, bytes)
+    }
+    :replace_range(a, b, bytes) => {
+      (from, to) = range_within(contents.size, a, b)
+      contents = concat([contents[..from], bytes[..], contents[to..]])
+      memory.replace_range(area, from, to, bytes)
     }
     :pop => { expect memory.pop(area) == contents.pop() }
     :pop_into(count) => {
@@ -209,7 +215,7 @@ test "it agrees with a list for each area" (
 // times, with and without reserves.
 test "it still agrees after a long run with a dozen areas" {
   capacity = each(7, 100, 1000)
-  kinds_of_action = each(11, 13)
+  kinds_of_action = each(12, 14)
   var memory = Memory(capacity), model = Model(capacity, 12), rng = random.new(capacity)
   for _ in 0..5000 {
     [a, b, c] = List.filled_by(3, _ => u8(rng.below(256))) else never
@@ -226,7 +232,8 @@ test "it still agrees after a long run with a dozen areas" {
       8 => :truncate(a % 16)
       9 => :set_byte(a, b)
       10 => :reverse_range(a, b)
-      11 => :set_reserve(u8(bytes.size))
+      11 => :replace_range(a, b, bytes)
+      12 => :set_reserve(u8(bytes.size))
       else => :set_reserves(
         List.filled_by(a % 6, _ => (u8(rng.below(12)), u8(rng.below(capacity / 10 + 2))))
       )

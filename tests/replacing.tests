@@ -125,3 +125,54 @@ test "a full memory takes any replacement that's no longer than its range" {
   memory.replace_range(1, 1, 3, "-")
   expect memory.bytes(0) == "1234".bytes and memory.bytes(1) == "w-z".bytes
 }
+
+// This tries every range and length, in a small memory whose areas have changed since a repack.
+test "a replacement does what removing and then inserting does" {
+  area = each(0..3)
+  reserve = each(0, 3, 7)
+  var first = Memory(24, 3)
+  first.extend(0, "ab")
+  first.extend(1, "cdefghijk")
+  first.truncate(1, 5)
+  first.extend(2, "lmn")
+  first.extend(0, "op")
+  first.set_reserve(area, reserve)
+
+  for to in 0..=first.size(area) {
+    for from in 0..=to {
+      for count in 0..=20 {
+        expect_same_as_two_calls(first, area, from, to, List.filled_by(count, n => u8(n)))
+      }
+    }
+  }
+}
+
+fn expect_same_as_two_calls(first: Memory, area: Size, from: Size, to: Size, bytes: [u8]) {
+  var one = copy first, two = copy first
+  two.remove_range(area, from, to)
+  two.insert(area, from, bytes) catch full {
+    expect one.replace_range(area, from, to, bytes) fails refusal
+      and refusal.wanted - refusal.spare == full.wanted - full.spare
+      and refusal.spare == first.spare()
+    expect one == first
+    return
+  }
+
+  one.replace_range(area, from, to, bytes)
+  expect_same_areas(one, two)
+  has_moved = one.start(area) != first.start(area)
+  expect one.bytes_moved == two.bytes_moved + if has_moved { to - from } else { 0 }
+
+  // The next repack shows whether they measure growth from the same sizes.
+  other = (area + 1) % one.area_count()
+  count = min(one.gap(other) + 1, one.spare())
+  one.grow_by(other, count, 0)
+  two.grow_by(other, count, 0)
+  expect_same_areas(one, two)
+}
+
+fn expect_same_areas(one: Memory, two: Memory) {
+  expect every area in 0..one.area_count() { one.bytes(area) == two.bytes(area) }
+  expect starts(one) == starts(two) and gaps(one) == gaps(two)
+  expect one.spare() == two.spare() and one.repack_count == two.repack_count
+}
