@@ -32,6 +32,13 @@ var m = crowded(); var data = List.filled(9 * unit, u8(1)); m.bytes_moved
   m.grow_by(5, 13 * unit, 0) catch _ {}; m.bytes_moved
   m.pop_into(5, edit data[..2 * unit]); 2 * unit
   m.remove_range(5, unit, 2 * unit); unit
+  m.replace_range(5, unit, 2 * unit, data[..unit]); unit
+  m.replace_range(5, unit, 2 * unit, data[..2 * unit]); 2 * unit + unit
+  m.replace_range(5, 0, 2 * unit, data[..unit]); unit + unit
+  m.replace_range(5, unit, 2 * unit, data[..0]); unit
+  m.replace_range(5, unit, 2 * unit, data); m.bytes_moved + 9 * unit + unit
+  m.truncate(0, 0); m.grow_by(5, unit, 0); m.replace_range(6, 0, 2 * unit, data); m.bytes_moved + 11 * unit
+  m.grow_by(5, 12 * unit, 0); m.replace_range(5, 0, unit, data) catch _ {}; m.bytes_moved + 12 * unit
   m.pop(5); m.truncate(6, unit); 0
   m.set_reserve(5, 4 * unit); m.grow_by(5, unit, 0); unit
   m.set_reserve(5, 9 * unit); m.bytes_moved
@@ -46,7 +53,7 @@ report=$(measure '1 << 20'; measure '1 << 11')
 # With units of 1 MiB, nearly all the work is copying. The slack is for the loops over the areas,
 # and is a quarter of a unit. With units of 2 KiB, those loops should take just what they did
 # before, so the only slack is for the count's rounding.
-printf '%s\n' "$report" | awk -v cases=22 -v slack=262144 -v rounding=16 '
+printf '%s\n' "$report" | awk -v cases=29 -v slack=262144 -v rounding=16 '
   function check(i, copied, allowed) {
     if (expected[i] !~ /^[0-9]+$/ || copied > expected[i] + allowed || copied < expected[i] - allowed) {
       printf "copied about %d bytes in:%s\n", copied, line[i]
@@ -69,3 +76,23 @@ printf '%s\n' "$report" | awk -v cases=22 -v slack=262144 -v rounding=16 '
     }
     exit status
   }' || { printf '\n%s\n' "$report"; exit 1; }
+
+# Changing the first 10 bytes of a 20,000-byte program slides nothing if the length is the same, and
+# otherwise slides the other 19,990 once. Each pair of lines differs only in how much could slide.
+report=$(stet eval stacks.stet --cost <<END
+var m = Memory(240_000, 4); m.grow_by(1, 20_000, 0); var data = List.filled(20_000, u8(1)); 0
+  data.copy_items(0, 1, 0)
+  data.copy_items(0, 1, 19_990)
+  m.replace_range(1, 19_990, 20_000, data[..10])
+  m.replace_range(1, 0, 10, data[..10])
+  m.replace_range(1, 19_990, 20_000, data[..12])
+  m.replace_range(1, 0, 10, data[..12])
+END
+)
+
+printf '%s\n' "$report" | awk '
+  $1 == "cost:" { work[count++] = $2 }
+  END {
+    one_slide = work[2] - work[1]
+    exit !(count == 7 && one_slide > 0 && work[4] == work[3] && work[6] - work[5] == one_slide)
+  }' || { printf 'a replacement slid the wrong number of bytes:\n%s\n' "$report"; exit 1; }
