@@ -9,6 +9,7 @@ pub type Change =
   | extend_from(Size, Size, Size)
   | grow_by(Size, u8)
   | insert(Size, List<u8>)
+  | replace_range(Size, Size, List<u8>)
   | pop
   | pop_into(List<u8>)
   | remove_range(Size, Size)
@@ -43,6 +44,7 @@ pub fn make_change(edit memory: Memory, area: Size, take change: Change) {
     :extend_from(source, from, to) => memory.extend_from(area, source, from, to)
     :grow_by(count, byte) => memory.grow_by(area, count, byte)
     :insert(at, bytes) => memory.insert(area, at, bytes)
+    :replace_range(from, to, bytes) => memory.replace_range(area, from, to, bytes)
     :pop => _ = memory.pop(area)
     :pop_into(buffer) => {
       var out = buffer
@@ -63,7 +65,7 @@ spec fn has_valid_positions(memory: Memory, area: Size, change: Change) -> Bool 
     :extend_from(source, from, to) =>
       source < memory.area_count() and from <= to <= memory.size(source)
     :insert(at, _) => at <= memory.size(area)
-    :remove_range(from, to) => from <= to <= memory.size(area)
+    :remove_range(from, to) | :replace_range(from, to, _) => from <= to <= memory.size(area)
     :set_reserves(reserves) => every i, named in reserves {
       named.area < memory.area_count()
         and every j, other in reserves { i == j or named.area != other.area }
@@ -87,6 +89,7 @@ spec fn bytes_added(change: Change) -> Int? {
     :extend(bytes) | :insert(_, bytes) => bytes.size
     :extend_from(_, from, to) => to - from
     :grow_by(count, _) => count
+    :replace_range(from, to, bytes) => bytes.size - (to - from)  // Negative if the area shrinks.
     :pop | :pop_into(_) | :remove_range(_, _) | :truncate(_) | :set_reserve(_) | :set_reserves(_) =>
       none
   }

@@ -41,6 +41,7 @@ fn main() {
   memory.extend_from(1, 2, 0, memory.size(2)) catch full { memory.truncate(0, full.wanted) }
   memory.grow_by(1, text.size, 0) catch full { memory.truncate(0, full.wanted) }
   memory.insert(1, 0, text) catch full { memory.truncate(0, full.wanted) }
+  memory.replace_range(1, 0, memory.size(1), text) catch full { memory.truncate(0, full.wanted) }
 }
 END
 
@@ -51,7 +52,7 @@ prove_strictly <<'END'
 import local/stacks { Memory, Reserve }
 
 fn main() {
-  count = 20 + Env.args().size % 100
+  count = 21 + Env.args().size % 100
   var memory = Memory(64, count), out = [u8(0); 2]
   memory.push(1, 'a') catch _ {}
   memory.extend(2, "bc") catch _ {}
@@ -66,7 +67,8 @@ fn main() {
   memory.set_reserve(12, 8) catch _ {}
   reserves = [Reserve { area: 14, size: 99 }, Reserve { area: 13, size: 2 }]
   memory.set_reserves(reserves) catch full { Console.print("{full.wanted - full.spare}") }
-  Console.print("{memory.reserve(15)} {memory.available(16)}")
-  Console.print("{memory.size(17)} {memory.gap(18)} {memory.start(count - 1)}")
+  memory.replace_range(15, 0, memory.size(15), "ef") catch _ {}
+  Console.print("{memory.reserve(16)} {memory.available(17)}")
+  Console.print("{memory.size(18)} {memory.gap(19)} {memory.start(count - 1)}")
 }
 END
