@@ -95,6 +95,40 @@ spec fn bytes_added(change: Change) -> Int? {
   }
 }
 
+// A replacement that fits leaves what removing the range and then inserting there would.
+pub fn replace_both_ways(
+  edit one: Memory,
+  edit two: Memory,
+  area: Size,
+  from: Size,
+  to: Size,
+  bytes: [u8],
+) {
+  proved require identical(one, two) and area < one.area_count() and from <= to <= one.size(area)
+  claim fails == (bytes.size - (to - from) > old one.available(area))
+  claim if succeeds { one.has_same_contents(two) and one.has_same_reserves(two) }
+  claim if succeeds {
+    one.spare() == two.spare() and one.repack_count == two.repack_count
+  }
+
+  claim if succeeds {
+    every i in 0..one.area_count() { one.start(i) == two.start(i) and one.gap(i) == two.gap(i) }
+  }
+
+  claim if succeeds {
+    one.bytes_moved - two.bytes_moved
+      == if one.start(area) == old one.start(area) { 0 } else { to - from }
+  }
+
+  two.remove_range(area, from, to)
+  spec (first, removed) = (one, two)
+  two.insert(area, from, bytes)
+  one.replace_range(area, from, to, bytes)
+  proof if one.repack_count != first.repack_count {
+    stacks.repacks_agree(first, one, removed, two, area)
+  }
+}
+
 // The calls that describe the layout agree with each other: an area's bytes, its unused reserve and
 // then its gap reach just to the next area, or to the end of the region.
 pub fn layout_adds_up(memory: Memory, area: Size) -> Bool {

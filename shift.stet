@@ -139,3 +139,29 @@ proof fn one_more_displaced(first: [Area], before: [Area], after: [Area], index:
     i => if first[i].start == before[i].start { 0 } else { first[i].size() },
   )
 }
+
+// Two shifts between the same places displace the same bytes, apart from one area's difference in
+// size.
+pub proof fn displaced_differs_at(
+  a: [Area],
+  a_after: [Area],
+  b: [Area],
+  b_after: [Area],
+  index: Int,
+) {
+  require a_after.size == a.size, b.size == a.size, b_after.size == a.size, 0 <= index < a.size
+  require every i in 0..a.size {
+    a[i].start == b[i].start and a_after[i].start == b_after[i].start
+  }
+
+  require every i in 0..a.size { i == index or a[i].size() == b[i].size() }
+  claim displaced(a, a_after) - displaced(b, b_after)
+    == if a[index].start == a_after[index].start { 0 } else { a[index].size() - b[index].size() }
+
+  sum_differs_at(
+    range_list(0, a.size),
+    index,
+    i => if a[i].start == a_after[i].start { 0 } else { a[i].size() },
+    i => if b[i].start == b_after[i].start { 0 } else { b[i].size() },
+  )
+}

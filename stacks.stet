@@ -528,3 +528,35 @@ spec fn growths(before: [Area], after: [Area]) -> [Int] {
 spec fn lengthened(areas: [Area], area: Int, wanted: Int) -> [Area] {
   areas.with_item_at(area, Area { ..areas[area], end: areas[area].end + wanted })
 }
+
+// Two memories that differed only in one area's contents, and were each repacked to hold the same
+// things, have their areas in the same places. Each counted that area at the size that it had.
+internal proof fn repacks_agree(
+  before_a: Memory,
+  a: Memory,
+  before_b: Memory,
+  b: Memory,
+  area: Size,
+) {
+  require area < a.area_count()
+  require before_b.keeps_other_areas(before_a, area) and before_b.has_same_layout(before_a)
+  require a.is_repack_of(before_a) and b.is_repack_of(before_b)
+  require a.has_same_contents(b) and a.has_same_reserves(b)
+  claim every i in 0..a.area_count() { a.start(i) == b.start(i) and a.gap(i) == b.gap(i) }
+  claim if a.start(area) == before_a.start(area) {
+    a.bytes_moved == b.bytes_moved
+  } else {
+    a.bytes_moved - before_a.size(area) == b.bytes_moved - before_b.size(area)
+  }
+
+  prove every i, each in a.areas { each.size() == b.areas[i].size() } by {
+    prove a.bytes(i) == b.bytes(i)
+  }
+
+  prove gaps(a.areas) == layout.planned_gaps(a.areas)
+  prove gaps(b.areas) == layout.planned_gaps(b.areas)
+  prove growths(before_a.areas, a.areas) == growths(before_b.areas, b.areas)
+
+  layout.plan_is_unique(a.areas, b.areas, a.capacity(), growths(before_a.areas, a.areas))
+  shift.displaced_differs_at(before_a.areas, a.areas, before_b.areas, b.areas, area)
+}
