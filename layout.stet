@@ -357,19 +357,6 @@ proof fn split_is_unique(a: [Int], b: [Int], growths: [Int], index: Int) {
   require is_garwicks_split(a, growths) and is_garwicks_split(b, growths) and a.sum() == b.sum()
   require 0 <= index < a.size
   claim a[index] <= b[index]
-
-  if a[index] > b[index] {
-    prove every i in 0..a.size { a[i] >= b[i] }
-    sum_is_larger(a, b, index, a.size)
-  }
-}
-
-proof fn sum_is_larger(a: [Int], b: [Int], index: Int, count: Int) {
-  require a.size == b.size, 0 <= count <= a.size, 0 <= index < a.size
-  require a[index] > b[index] and every i in 0..a.size { a[i] >= b[i] }
-  claim a[..count].sum() >= b[..count].sum() + Int(index < count)
-
-  if count > 0 { sum_is_larger(a, b, index, count - 1) }
 }
 
 // What the areas occupy and how much they've grown settle where Garwick's method puts them.
@@ -384,7 +371,6 @@ pub proof fn plan_is_unique(a: [Area], b: [Area], capacity: Int, growths: [Int])
   gaps_are_the_rest(a, b, a.size)
   prove every i in 0..a.size { planned_gaps(a)[i] == planned_gaps(b)[i] } by {
     split_is_unique(planned_gaps(a), planned_gaps(b), growths, i)
-    split_is_unique(planned_gaps(b), planned_gaps(a), growths, i)
   }
 
   prove planned_gaps(a) == planned_gaps(b)

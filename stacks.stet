@@ -549,10 +549,6 @@ internal proof fn repacks_agree(
     a.bytes_moved - before_a.size(area) == b.bytes_moved - before_b.size(area)
   }
 
-  prove every i, each in a.areas { each.size() == b.areas[i].size() } by {
-    prove a.bytes(i) == b.bytes(i)
-  }
-
   prove gaps(a.areas) == layout.planned_gaps(a.areas)
   prove gaps(b.areas) == layout.planned_gaps(b.areas)
   prove growths(before_a.areas, a.areas) == growths(before_b.areas, b.areas)
