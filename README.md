@@ -158,6 +158,8 @@ A push and its pop take about 3 ns together, much as a separate List for each ar
 
 An area that hasn't grown since the last repack keeps a gap of only about 1/120 of the spare bytes, if there are 12 areas. So two areas that take turns to hold something larger than that can cause a repack at every turn, even with half the memory spare. Give those areas reserves, as above.
 
+To change part of an area, use `replace_range`. Removing and then inserting slides the rest of the area twice. Apart from any repack, `replace_range` slides it once, or not at all if the lengths are equal.
+
 `set_reserves` compares each pair of the areas that it names, to see that none is named twice. That's nothing for a dozen, but naming 100,000 in one call took 3 seconds. Stet leaves the check out where it can prove it, and otherwise gives the caller a `slow-guard` warning.
 
 ## What's proved
@@ -168,6 +170,8 @@ These hold for any capacity and any number of areas from 1 up. They're claimed i
 - A reserve is 0 at first, and no other call changes it.
 - No call in the table panics or runs forever, if its areas and positions exist and no area is named twice.
 - Each call changes its area's contents just as the table says, and leaves every other area's as they were, whether or not it repacks. Areas never overlap.
+- Once a range is replaced, the area holds the bytes that were before it, then the new bytes, then those that were after it. For a replacement, the growth that has to fit is the new bytes less the old.
+- A replacement that fits leaves the same contents, reserves, starts, gaps, spare bytes and number of repacks as removing the range and then inserting there. `bytes_moved` is the same too, unless a repack moves the edited area, which then counts at the size it had before the call.
 - Writing to an area through `bytes` changes just the bytes that were written, and they survive later repacks like any others.
 - `start`, `size`, `reserve` and `gap` account for the whole region, with each area beginning where the last one's gap ends. The first gaps are equal, apart from odd bytes, which go to the first areas.
 - A call repacks exactly when it's met and an area would otherwise run into the next or past the end, counting its reserve, and then only once.
@@ -179,12 +183,12 @@ These hold for any capacity and any number of areas from 1 up. They're claimed i
 - The proof that a call doesn't panic supposes that the totals have room: `repack_count` is below 2^63 - 1, and `bytes_moved` is at least the capacity below that. A total that overflows panics.
 - If the reserves in one call want more than 2^63 - 1 bytes, the refusal's `wanted` is 2^63 - 1.
 - Making a memory that's too large for the machine stops the program as out of memory. It doesn't fail with `Full`.
-- The proofs count calls of the function that moves an area, and can't see the copies themselves. That it copies the area only once, and that nothing else copies more than it should, is only tested.
+- The proofs count calls of the function that moves an area, and can't see the copies themselves. That it copies the area only once, and that nothing else copies more than it should, is only tested. That includes how many bytes `replace_range` slides.
 - Edits through `bytes` are proved for writing one byte and for overwriting the whole area.
 
 ## What's only tested or checked
 That an area or a position exists, and that no area is named twice, is checked on every call. Some checks on indexes and overflow also stay in the built code, and Stet lists them as unproved guards when you add the package. Apart from those on the two totals, the proofs show that a valid call can't fail them. A program that adds the package can say `must only panic explicitly`, which test/importer.sh tries with the examples above, but not `must not panic`.
 
-test/copies.sh measures the work of each call that adds or removes bytes or sets reserves, including repacks that move areas up, down and both ways, and checks that it matches `bytes_moved` plus the bytes that the call adds, pops or slides. It uses areas of 3 MiB and of 6 KiB. It can't see a copy of less than 2 KiB, so nothing would catch an extra one that's only made for areas that small.
+test/copies.sh measures the work of each call that adds, removes or replaces bytes or sets reserves, including repacks that move areas up, down and both ways, and checks that it matches `bytes_moved` plus the bytes that the call adds, pops or slides. It uses areas of 3 MiB and of 6 KiB, and also replaces the first 10 bytes of one of 20,000. It can't see a copy of less than 2 KiB, so nothing would catch an extra one that's only made for areas that small.
 
 The wording of `Full`'s message, other ways to edit through `bytes` (such as `reverse` and `fill`) and the demo are only tested. The tests also run every call beside a plain list for each area, and take one memory through 100,000 repacks.
