@@ -22,7 +22,6 @@
 - Bytes that don't divide evenly go to the first areas, one each.
 - Shrinking an area or lowering a reserve never repacks, and a `set_reserves` that names no areas does nothing.
 - `bytes_moved` counts repacking alone. It leaves out the bytes being added, and those that `insert`, `remove_range` and `replace_range` slide within their own area.
-- A replacement that fits leaves the same contents, starts, gaps, spare bytes and number of repacks as removing the range and then inserting there. If its repack moves the area being edited, that area is moved and counted at the size it had before the call.
-- Apart from any repack, a replacement slides the bytes after its range at most once, and not at all if the lengths are equal. The bytes before the range don't slide.
+- Apart from any repack, a replacement never slides the bytes before its range.
 - The table of areas is kept beside the region, at 40 bytes an area, and doesn't come out of the capacity.
 - `repack_count` and `bytes_moved` never wrap or stop counting. A repack that would take either past 2^63 - 1 panics.
