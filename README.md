@@ -164,27 +164,38 @@ To change part of an area, use `replace_range`. Removing and then inserting slid
 
 ## What's proved
 These hold for any capacity and any number of areas from 1 up. They're claimed in stacks.stet and proved.stet.
-- A request that fits is met. Growth is refused exactly when it's more than `available` gives, which is the area's unused reserve plus the spare bytes. A refusal changes nothing, and its `Full` has the number of bytes that were wanted beyond the reserve, and the number that are spare.
+
+Contents:
+- Each call changes its area's contents just as the table says, and leaves every other area's as they were, whether or not it repacks. If an area has too few bytes for `pop` or `pop_into`, nothing is removed.
+- Once a range is replaced, the area holds the bytes that were before it, then the new bytes, then those that were after it.
+- Writing one byte through `bytes`, or overwriting the whole area, changes nothing else, and the edit survives later repacks.
+- Areas never overlap. `start`, `size`, `reserve` and `gap` account for the whole region, with each area beginning where the previous one's gap ends.
+
+Room:
+- Adding bytes is refused exactly when there are more than `available` gives, which is the area's unused reserve plus the spare bytes. For a replacement, only the new bytes less the old have to fit.
+- Setting reserves is refused exactly when it would raise the total occupied by more than the spare bytes.
+- A refusal changes nothing. Its `Full` says how many spare bytes the call wanted, and how many there are.
+
+Reserves:
 - Adding bytes that leave an area within its reserve is never refused, never repacks and moves no area, whatever the other areas have done.
-- Setting reserves is refused exactly when it would raise the total occupied by more than the spare bytes, and then it changes nothing and its `Full` has that rise. Otherwise it sets every reserve that it names and no other. It never changes any area's bytes.
-- A reserve is 0 at first, and no other call changes it.
-- No call in the table panics or runs forever, if its areas and positions exist and no area is named twice.
-- Each call changes its area's contents just as the table says, and leaves every other area's as they were, whether or not it repacks. Areas never overlap.
-- Once a range is replaced, the area holds the bytes that were before it, then the new bytes, then those that were after it. For a replacement, the growth that has to fit is the new bytes less the old.
+- A reserve is 0 at first, and changes only when you set it. Unless it's refused, a call sets every reserve that it names. It never changes any area's bytes.
+
+Repacking:
+- A new memory's gaps are equal, except that the first areas get one each of any bytes left over.
+- A call that isn't refused repacks exactly when an area, counting its reserve, would otherwise run into the next or past the end. It repacks only once.
+- A repack moves each area at most once. `bytes_moved` rises by exactly the bytes that the moved areas held before the call.
+- A repack shares nine tenths of the spare bytes in proportion to growth, rounding down, and the rest evenly. So just after it, an area that grew at least as much as another has a gap that's at most one byte smaller. Growth is counted since the previous repack, and leaves out bytes within a reserve.
 - A replacement that fits leaves the same contents, reserves, starts, gaps, spare bytes and number of repacks as removing the range and then inserting there. `bytes_moved` is the same too, unless a repack moves the edited area, which then counts at the size it had before the call.
-- Writing to an area through `bytes` changes just the bytes that were written, and they survive later repacks like any others.
-- `start`, `size`, `reserve` and `gap` account for the whole region, with each area beginning where the last one's gap ends. The first gaps are equal, apart from odd bytes, which go to the first areas.
-- A call repacks exactly when it's met and an area would otherwise run into the next or past the end, counting its reserve, and then only once.
-- A call that repacks asks for each area to be moved at most once, and `bytes_moved` rises by exactly the bytes held by the areas that it put somewhere else.
-- A repack shares nine tenths of the spare bytes in proportion to growth, rounding down, and the rest evenly. So an area that grew at least as much as another has a gap that's at most one byte smaller.
-- Once the memory is made, no call in the table allocates, even when it repacks.
+
+Every call in the table:
+- It doesn't panic or run forever, if its areas and positions exist and no area is named twice.
+- Once the memory is made, it doesn't allocate, even when it repacks.
 
 ### Where the proofs stop
-- The proof that a call doesn't panic supposes that the totals have room: `repack_count` is below 2^63 - 1, and `bytes_moved` is at least the capacity below that. A total that overflows panics.
+- How many bytes are really copied is only tested. The proofs count the calls of the function that moves an area, and can't see the copying itself, or how much an insertion, a removal or a replacement slides.
+- A total that overflows panics. The proof that a call doesn't panic supposes that `repack_count` is below 2^63 - 1, and that `bytes_moved` is at least the capacity below that.
 - If the reserves in one call want more than 2^63 - 1 bytes, the refusal's `wanted` is 2^63 - 1.
 - Making a memory that's too large for the machine stops the program as out of memory. It doesn't fail with `Full`.
-- The proofs count calls of the function that moves an area, and can't see the copies themselves. That it copies the area only once, and that nothing else copies more than it should, is only tested. That includes how many bytes `replace_range` slides.
-- Edits through `bytes` are proved for writing one byte and for overwriting the whole area.
 
 ## What's only tested or checked
 That an area or a position exists, and that no area is named twice, is checked on every call. Some checks on indexes and overflow also stay in the built code, and Stet lists them as unproved guards when you add the package. Apart from those on the two totals, the proofs show that a valid call can't fail them. A program that adds the package can say `must only panic explicitly`, which test/importer.sh tries with the examples above, but not `must not panic`.
