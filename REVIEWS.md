@@ -17,3 +17,20 @@ None of these breaks a rule.
 3. **`insert` and `replace_range` can't take bytes that are already in the memory,** as `extend_from` can. So storing a value from the operand stack into a list needs a copy outside the memory first.
 4. **Thousands of areas are slow,** as README.md says. Filling 1 MiB a byte at a time took 4 s with 10,000 areas, and naming 100,000 areas in one `set_reserves` took 2 s. A dozen areas filled 16 MiB in 0.1 s.
 5. **A refused replacement keeps the old bytes,** which removing and then inserting wouldn't. That's still the open question in NOTES.md, and it behaves as described there.
+
+## 2027-01-07, at cd34eaa: no bug found
+
+### What I tried
+I looked where the review above didn't, mostly from a program that adds the package.
+- Every layout that tiny memories can reach, with up to 12 bytes in 1 or 2 areas, 6 in 3, and 4 in 4. From each of those 2 million, I made every insertion, removal, replacement and `extend_from`, and set every reserve and pair of reserves, including ones that don't fit. In 1.6 billion calls, the contents, refusals, repacks, bytes moved and fairness of the gaps all kept to the rules.
+- Other builds. The smaller of those memories gave the same results in a development build, in a release and as JavaScript. A 700 MB memory and requests of 2^56 bytes gave the same answers as JavaScript as they do natively. The package also publishes, and `stet prove deps` passes in a program that adds it.
+- 30 ways to combine calls, such as `push(0, pop(1) else 0)`, an argument that itself repacks, and growing one area in a loop over another. Each was either right or refused by the compiler, apart from one that shrank an area after naming a position in it, which rightly panics.
+- An area that's named twice, or doesn't exist, at the end of a list of up to 20,000 reserves. It panics even in a development build, which says that it may skip a check over a long list.
+- Twelve tasks filling one memory through a shared port. They got every byte between them, and each area held its own.
+- Loops of small reads, copies and replacements, in 1 MB and in 16 MB. The time per call didn't grow with the memory. The benchmark's counts of repacks are as README.md says, and a push and its pop took 3 to 8 ns, where Lists took 3 to 5.
+
+### For the owner to decide
+None of these breaks a rule.
+1. **A memory can't be saved as a whole.** A caller's record that holds a `Memory` can't be `Bytes`, and `==` doesn't work on it. A caller can save each area's bytes and reserve and add them to a new memory, but not its gaps, growth or totals. README.md doesn't mention saving.
+2. **README.md's 35 repacks to fill 32 KiB aren't the worst case, even if nothing shrinks.** When the 12 areas took turns to add one byte more than their gaps, the fill took 657 repacks, which moved 213 times the memory's size. That needs requests chosen to hurt, since turns of 300 bytes took 2.
+3. **A refusal writes its two numbers differently.** In `Memory(24_000)`, adding 22,800 bytes and then 1,500 gives "out of memory: wanted 1,500 bytes, with 1200 spare".
