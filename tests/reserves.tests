@@ -72,6 +72,58 @@ test "growth is measured against the reserve that an area has now" {
   expect memory.repack_count == 2 and gaps(memory) == [20 + 2, 1, 1, 20 + 1]
 }
 
+test "an area keeps its growth when the call that repacks raises its reserve" {
+  var memory = Memory(100, 4)
+  memory.grow_by(0, 20, 0)
+  memory.grow_by(1, 5, 0)
+  memory.set_reserve(0, 30)
+  expect memory.repack_count == 1 and memory.bytes_moved == 5 and memory.spare() == 65
+  expect gaps(memory) == [48, 13, 2, 2] and starts(memory) == [0, 78, 96, 98]
+}
+
+test "the reserve that it had before that call still covers its bytes" {
+  var memory = Memory(100, 4)
+  memory.set_reserve(0, 8)
+  memory.grow_by(0, 20, 0)
+  memory.grow_by(1, 4, 0)
+
+  // The areas have grown by 12 and 4.
+  memory.set_reserve(0, 30)
+  expect memory.repack_count == 1 and memory.bytes_moved == 4
+  expect gaps(memory) == [46, 16, 2, 2] and starts(memory) == [0, 76, 96, 98]
+}
+
+test "bytes become growth when the call that repacks lowers the reserve that they filled" {
+  var memory = Memory(100, 4)
+  memory.set_reserve(0, 20)
+  memory.grow_by(0, 20, 0)
+  memory.grow_by(1, 10, 0)
+
+  // The areas have grown by 15 and 10.
+  memory.set_reserves(each(named([(1, 30), (0, 5)]), named([(0, 5), (1, 30)])))
+  expect memory.repack_count == 1 and memory.bytes_moved == 10
+  expect gaps(memory) == [29, 19, 1, 1] and starts(memory) == [0, 49, 98, 99]
+}
+
+test "an area that only filled its reserve hasn't grown when that's raised" {
+  var memory = Memory(100, 4)
+  memory.set_reserve(0, 20)
+  memory.grow_by(0, 20, 0)
+  memory.grow_by(1, 5, 0)
+  memory.set_reserve(0, 30)
+  expect memory.repack_count == 1
+  expect gaps(memory) == [2, 60, 2, 1] and starts(memory) == [0, 32, 97, 99]
+}
+
+test "a reserve that an earlier call raised covers the bytes below it" {
+  var memory = Memory(100, 4)
+  memory.grow_by(0, 20, 0)
+  memory.set_reserve(0, 25)
+  memory.grow_by(1, 26, 0)
+  expect memory.repack_count == 1
+  expect gaps(memory) == [2, 45, 1, 1] and starts(memory) == [0, 27, 98, 99]
+}
+
 test "a reserve may be below the size, and holds on to what the area gives up" {
   var memory = Memory(100, 4)
   memory.extend(0, counting(20))
@@ -182,4 +234,20 @@ test "areas that take turns within their reserves never repack" {
   }
 
   expect memory.repack_count == repacks and memory.bytes_moved == moved
+}
+
+// This is README.md's "Grow several areas, or none".
+test "areas that reserve each step before they take it get gaps for their growth" {
+  var memory = Memory(24_000)
+  memory.grow_by(5, 12_000, 0)
+  for _ in 0..1000 {
+    memory.set_reserves(named([(0, memory.size(0) + 6), (1, memory.size(1) + 4)]))
+    memory.grow_by(0, 6, 0)
+    memory.grow_by(1, 4, 0)
+    memory.set_reserve(0, 0)
+    memory.set_reserve(1, 0)
+    memory.push(2, 0)
+  }
+
+  expect memory.repack_count == 2 and memory.bytes_moved == 12_080 and memory.spare() == 1000
 }
