@@ -273,9 +273,9 @@ pub spec fn planned_gaps(areas: [Area]) -> [Int] {
 }
 
 // How much larger an area is than it was at the repack that `earlier` remembers, leaving out what
-// its present reserve covers.
+// the lower of their two reserves covers.
 pub spec fn Area.grown_since(self, earlier: Area) -> Int {
-  max(min(@end - @start - earlier.baseline, @end - @start - @reserve), 0)
+  max(min(@end - @start - earlier.baseline, @end - @start - min(earlier.reserve, @reserve)), 0)
 }
 
 // Each gap has its share by growth of nine tenths of all the gaps, rounded down. What they have

@@ -34,6 +34,19 @@ pub fn make_change(edit memory: Memory, area: Size, take change: Change) {
     succeeds and memory.has_same_layout(old memory)
   }
 
+  // Whatever reserves a call sets, they can't cost an area the gap for bytes that it gained with no
+  // reserve, or win another a gap for bytes that it didn't gain.
+  claim if memory.repack_count != old memory.repack_count {
+    every a in 0..memory.area_count() {
+      every b in 0..memory.area_count() {
+        if old memory.reserve(a) == 0
+            and memory.gain_since(old memory, a) >= memory.gain_since(old memory, b) {
+          memory.gap(a) + 1 >= memory.gap(b)
+        }
+      }
+    }
+  }
+
   claim never panics
   claim terminates
   claim never allocates

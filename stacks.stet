@@ -497,18 +497,24 @@ pub spec fn Memory.is_repack_of(self, before: Memory) -> Bool {
 }
 
 // An area that grew at least as much as another has a gap that's at most a byte smaller, and growth
-// is measured afresh from here. One that shrank, or is within its reserve, has grown by 0.
+// is measured afresh from here. One that shrank, or is within its reserves both before and after
+// the call, has grown by 0.
 spec fn is_fair(before: [Area], after: [Area]) -> Bool {
   after.size == before.size
     and (every area in after { area.baseline == area.size() })
     and every i, a in after {
       every j, b in after {
-        if max(a.size() - max(before[i].baseline, a.reserve), 0)
-            >= max(b.size() - max(before[j].baseline, b.reserve), 0) {
+        if max(a.size() - max(before[i].baseline, min(before[i].reserve, a.reserve)), 0)
+            >= max(b.size() - max(before[j].baseline, min(before[j].reserve, b.reserve)), 0) {
           gap_of(a) + 1 >= gap_of(b)
         }
       }
     }
+}
+
+// How much larger an area is than it was at the last repack that `before` had.
+pub spec fn Memory.gain_since(self, before: Memory, area: Size) -> Int {
+  max(@size(area) - before.areas[area].baseline, 0)
 }
 
 // The gaps are just those that Garwick's method gives for the growth since the last repack.
@@ -540,6 +546,7 @@ internal proof fn repacks_agree(
 ) {
   require area < a.area_count()
   require before_b.keeps_other_areas(before_a, area) and before_b.has_same_layout(before_a)
+  require before_b.has_same_reserves(before_a)
   require a.is_repack_of(before_a) and b.is_repack_of(before_b)
   require a.has_same_contents(b) and a.has_same_reserves(b)
   claim every i in 0..a.area_count() { a.start(i) == b.start(i) and a.gap(i) == b.gap(i) }

@@ -40,10 +40,12 @@ fn Model.spare(self) -> Int {
   @capacity - List.filled_by(@areas.size, i => @occupied(i)).sum()
 }
 
-fn Model.growth(self, area: Int) -> Int {
-  size = @areas[area].size
-  if size <= @baselines[area] or size <= @reserves[area] { return 0 }
-  min(size - @baselines[area], size - @reserves[area])
+// How far an area's size is above both its size at the last repack and the lower of its reserves
+// before and after this step.
+fn Model.growth(self, area: Int, reserve_before: Int) -> Int {
+  (size, reserve) = (@areas[area].size, min(reserve_before, @reserves[area]))
+  if size <= @baselines[area] or size <= reserve { return 0 }
+  min(size - @baselines[area], size - reserve)
 }
 
 // Takes a step in both, and checks the outcome.
@@ -136,12 +138,13 @@ fn take_step(edit memory: Memory, edit model: Model, step: Step) {
     next.occupied(i) > model.occupied(i) + before.gap(i)
   }
 
+  growths = List.filled_by(model.areas.size, i => next.growth(i, model.reserves[i]))
   model = next
   expect_same_contents(memory, model)
   expect memory.bytes_moved - before.bytes_moved == bytes_displaced(before, memory)
   if runs_into_next {
     expect memory.repack_count == before.repack_count + 1
-    expect_fair_gaps(memory, model)
+    expect_fair_gaps(memory, model, growths)
     model.baselines = model.areas.map(bytes => bytes.size)
   } else {
     expect memory.repack_count == before.repack_count and memory.bytes_moved == before.bytes_moved
@@ -182,9 +185,8 @@ fn bytes_displaced(before: Memory, after: Memory) -> Int {
   total
 }
 
-fn expect_fair_gaps(memory: Memory, model: Model) {
+fn expect_fair_gaps(memory: Memory, model: Model, growths: [Int]) {
   count = model.areas.size
-  growths = List.filled_by(count, area => model.growth(area))
   for area, growth in growths {
     for other, other_growth in growths {
       if growth >= other_growth { expect memory.gap(area) + 1 >= memory.gap(other) }
