@@ -7,7 +7,7 @@
 1. A request that fits is met. I'm refused room only when the whole memory has too few spare bytes for what my unused reserve doesn't cover, and a refusal changes nothing and tells me how many I wanted and how many are spare.
 2. My bytes stay as I left them, in one piece, whatever the other areas do and however often the memory is repacked.
 3. A repack moves each area at most once.
-4. An area that grew more never gets a smaller gap, apart from one byte of rounding.
+4. An area that grew more never gets a smaller gap, apart from one byte of rounding, even when the call that repacks raises its reserve.
 5. The number of moved bytes that I'm told is the number that repacking really moved.
 6. Nothing uses a second buffer. Once the memory is made, no call allocates.
 7. Adding bytes that leave an area within its reserve is never refused, never repacks and moves no other area, whatever the other areas have done.
@@ -16,7 +16,7 @@
 10. Replacing never changes another area's bytes, or any area's reserve.
 
 ## Other rules
-- Growth is net, and counts the request that caused this repack and any reserves that it sets. So an area that shrank, or that grew and shrank back, has grown by 0, and bytes that filled a reserve become growth if it's lowered before the next repack.
+- Growth is net, and counts the request that caused this repack. So an area that shrank, or that grew and shrank back, has grown by 0.
 - The unit of rounding is one byte.
 - A gap is measured after the request that caused the repack has been met.
 - Bytes that don't divide evenly go to the first areas, one each.

@@ -53,7 +53,8 @@ An area's reserve is a size that it can always grow to. It's 0 at first, and sta
 - Unused reserve isn't contents. It can't be read or popped, and a repack doesn't copy it.
 - Adding bytes uses the unused reserve first. Only the rest needs spare bytes, and a refusal gives that rest as `wanted`.
 - Setting reserves is refused if it would raise the total occupied by more than the spare bytes, and that rise is `wanted`. So what one area gives up in a call can pay for another. A reserve may be below its area's size.
-- An area's growth is how far its size is above both its size at the last repack and its present reserve. So neither raising a reserve nor filling one is growth.
+- An area's growth is how far its size is above both its size at the last repack and its reserve. If the call that repacks changes that reserve, the lower of the old and the new one counts. So neither raising a reserve nor filling one is growth, but bytes that filled a reserve become growth once it's lowered.
+- A reserve that an earlier call raised, and that still stands, covers the bytes below it, even those that were added before it was raised. They earn the area no gap.
 
 ### Keep room for the input line
 Once lists fill the memory, the input line couldn't take the command that deletes one. With a reserve it can, every time.
@@ -114,6 +115,8 @@ With the reserves, both repacks come before the first turn.
 
 ### Grow several areas, or none
 Reserve all that a step needs in one call, and put the reserves back afterward. Only that first call can be refused, and then there's nothing to undo.
+
+The step's reserves belong in that one call. If you set them one at a time and a later call repacks, the reserves that you've already raised cover their areas' bytes, so those areas get no gap for their growth.
 
 ```stet
 import local/stacks { Memory, Reserve }
@@ -184,7 +187,8 @@ Repacking:
 - A new memory's gaps are equal, except that the first areas get one each of any bytes left over.
 - A call that isn't refused repacks exactly when an area, counting its reserve, would otherwise run into the next or past the end. It repacks only once.
 - A repack moves each area at most once. `bytes_moved` rises by exactly the bytes that the moved areas held before the call.
-- A repack shares nine tenths of the spare bytes in proportion to growth, rounding down, and the rest evenly. So just after it, an area that grew at least as much as another has a gap that's at most one byte smaller. Growth is counted since the previous repack, and leaves out bytes within a reserve.
+- A repack shares nine tenths of the spare bytes in proportion to growth, rounding down, and the rest evenly. So just after it, an area that grew at least as much as another has a gap that's at most one byte smaller. Growth is counted since the previous repack, and leaves out bytes within the lower of an area's reserves before and after the call.
+- So if an area had no reserve before the call that repacks, and has gained at least as many bytes as another since the previous repack, its gap is at most one byte smaller, whatever reserves that call sets.
 - A replacement that fits leaves the same contents, reserves, starts, gaps, spare bytes and number of repacks as removing the range and then inserting there. `bytes_moved` is the same too, unless a repack moves the edited area, which then counts at the size it had before the call.
 
 Every call in the table:

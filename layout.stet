@@ -76,17 +76,9 @@ pub fn rise(areas: [Area], reserves: [Reserve]) -> i128 {
 
 // Records the reserves, even if that makes an area run into the next until they're planned again.
 pub fn set_reserves(edit areas: [Area], reserves: [Reserve]) {
-  proved require every named in reserves { named.area < areas.size }
-  proved require every j in 0..reserves.size {
-    every i in 0..j { reserves[i].area != reserves[j].area }
-  }
-
+  proved require names_each_once(reserves, areas.size)
   claim every i, area in areas { area == Area { ..(old areas)[i], reserve: area.reserve } }
-  claim every named in reserves { areas[named.area].reserve == named.size }
-  claim every i, area in areas {
-    area.reserve == (old areas)[i].reserve or any named in reserves { named.area == i }
-  }
-
+  claim has_reserves(old areas, areas, reserves)
   claim areas.sum(area => area.occupied())
     == (old areas).sum(area => area.occupied()) + exact_rise(old areas, reserves)
   claim never panics
@@ -101,47 +93,103 @@ pub fn set_reserves(edit areas: [Area], reserves: [Reserve]) {
 }
 
 // Garwick's method. Nine tenths of the spare bytes are shared in proportion to growth, and the rest
-// evenly. An area that needs more room should already have the end or the reserve that it wants.
+// evenly. An area that needs more room should already have the end that it wants, or be named in
+// `reserves`, which this records. `spare` is what's left once they all have that room.
 //
 // This sets each area's limit, which is where the next one should start, and leaves every start and
 // end for shift.stet to change as it moves the bytes. So the plan needs no table of its own.
-pub fn plan(edit areas: [Area], capacity: Size) {
-  proved require areas.size >= 1 and areas.sum(area => area.occupied()) <= capacity
+pub fn plan(edit areas: [Area], capacity: Size, spare: Size, reserves: [Reserve] = []) {
+  proved require areas.size >= 1 and names_each_once(reserves, areas.size)
+  proved require areas.sum(area => area.occupied()) <= 1 << 56
+  proved require areas.sum(area => area.occupied()) + exact_rise(areas, reserves) + spare
+    == capacity
   claim never panics
-  claim is_plan(areas, capacity)
+  claim is_plan(areas, capacity) and has_reserves(old areas, areas, reserves)
   claim every i, area in areas {
     area.start == (old areas)[i].start
       and area.end == (old areas)[i].end
-      and area.reserve == (old areas)[i].reserve
       and area.baseline == area.size()
   }
 
   claim every i in 0..areas.size {
     every j in 0..areas.size {
-      if growth((old areas)[i]) >= growth((old areas)[j]) {
+      if areas[i].grown_since((old areas)[i]) >= areas[j].grown_since((old areas)[j]) {
         planned_gap(areas, i) + 1 >= planned_gap(areas, j)
       }
     }
   }
 
-  claim is_garwicks_split(planned_gaps(areas), (old areas).map(area => area.grown_since(area)))
+  claim is_garwicks_split(planned_gaps(areas), growths(old areas, areas))
+
+  // Growth is measured while each area has the lower of its old and new reserves.
+  lower_reserves(edit areas, reserves)
+  total_growth = measure_growth(edit areas)
+  set_reserves(edit areas, reserves)
 
   spec before = areas
-  for_growth = (capacity - used(areas)) * 9 / 10
-  share_by_growth(edit areas, for_growth)
+  for_growth = spare * 9 / 10
+  share_by_growth(edit areas, for_growth, total_growth)
   share_evenly(edit areas, capacity - areas[areas.size - 1].limit)
 
   // The claim works out the spare bytes and the growths for itself, and gets the same as the code.
   proof gaps_are_the_rest(before, areas, areas.size)
-  spec growths = before.map(area => area.grown_since(area))
+  spec grown = growths(old areas, areas)
   prove planned_gaps(areas).sum() * 9 / 10 == for_growth
-  prove growths.sum() == before.sum(area => growth(area))
-  prove every i in 0..areas.size { growths[i] == growth(before[i]) }
+  prove every i in 0..areas.size { grown[i] == growth(before[i]) }
+  prove grown == before.map(area => growth(area))
+  prove grown.sum() == before.sum(area => growth(area))
+}
+
+// Records just those reserves that are lower than the present ones.
+fn lower_reserves(edit areas: [Area], reserves: [Reserve]) {
+  proved require names_each_once(reserves, areas.size)
+  claim every i, area in areas { area == Area { ..(old areas)[i], reserve: area.reserve } }
+  claim every named in reserves {
+    areas[named.area].reserve == min((old areas)[named.area].reserve, named.size)
+  }
+
+  claim every i, area in areas {
+    area.reserve == (old areas)[i].reserve or any named in reserves { named.area == i }
+  }
+
+  claim areas.sum(area => area.occupied()) <= (old areas).sum(area => area.occupied())
+  claim areas.sum(area => area.occupied()) + exact_rise(areas, reserves)
+    == (old areas).sum(area => area.occupied()) + exact_rise(old areas, reserves)
+  claim never panics
+
+  for named in reserves {
+    edit area = areas[named.area]
+    area.reserve = min(area.reserve, named.size)
+  }
+}
+
+// Raises each baseline to cover its area's reserve, since filling that isn't growth, and returns
+// the total growth. So reserves that are set later in the plan don't change what has grown.
+fn measure_growth(edit areas: [Area]) -> Int {
+  proved require areas.sum(area => area.occupied()) <= 1 << 56
+  claim every i, area in areas {
+    area == Area { ..(old areas)[i], baseline: max((old areas)[i].baseline, area.reserve) }
+  }
+
+  claim result == areas.sum(area => growth(area))
+  claim never panics
+
+  var total = 0
+  for index, edit area in areas {
+    invariant 0 <= total <= (old areas)[..index].sum(each => each.occupied())
+
+    prove (old areas)[..index + 1].sum(each => each.occupied()) <= 1 << 56
+    area.baseline = max(area.baseline, area.reserve)
+    total += growth(area)
+  }
+
+  total
 }
 
 // Plans the areas end to end, with gaps that are their shares of `bytes`, rounded down.
-fn share_by_growth(edit areas: [Area], bytes: Size) {
+fn share_by_growth(edit areas: [Area], bytes: Size, total_growth: Int) {
   proved require areas.size >= 1 and areas.sum(area => area.occupied()) + bytes <= 1 << 56
+  proved require total_growth == areas.sum(area => growth(area))
   claim never panics
   claim areas[areas.size - 1].limit <= (old areas).sum(area => area.occupied()) + bytes
   claim every i, area in areas {
@@ -169,7 +217,6 @@ fn share_by_growth(edit areas: [Area], bytes: Size) {
   prove every area in areas { growth(area) <= area.occupied() }
   proof sum_le(areas, area => growth(area), area => area.occupied())
   prove areas.sum(area => growth(area)) <= 1 << 56
-  total_growth = areas.sum(area => growth(area))
   var position = 0
   spec var shared = 0
   for index in 0..areas.size {
@@ -227,8 +274,8 @@ fn share_evenly(edit areas: [Area], bytes: Size) {
   }
 }
 
-// How far an area's size is above both its size after the last repack and its reserve.
-fn growth(area: Area) -> Size { max(area.size() - max(area.baseline, area.reserve), 0) }
+// An area's growth, once measure_growth has allowed for its reserve.
+fn growth(area: Area) -> Size { max(area.size() - area.baseline, 0) }
 
 fn growth_share(bytes: Size, grown: Size, total_growth: Int) -> Size {
   require grown <= total_growth
@@ -278,6 +325,10 @@ pub spec fn Area.grown_since(self, earlier: Area) -> Int {
   max(min(@end - @start - earlier.baseline, @end - @start - min(earlier.reserve, @reserve)), 0)
 }
 
+pub spec fn growths(before: [Area], after: [Area]) -> [Int] {
+  range_list(0, min(before.size, after.size)).map(i => after[i].grown_since(before[i]))
+}
+
 // Each gap has its share by growth of nine tenths of all the gaps, rounded down. What they have
 // beyond that is equal, except that the first ones may have a byte more. Only one split fits this.
 pub spec fn is_garwicks_split(gaps: [Int], growths: [Int]) -> Bool {
@@ -292,12 +343,40 @@ pub spec fn is_garwicks_split(gaps: [Int], growths: [Int]) -> Bool {
   }
 }
 
+spec fn names_each_once(reserves: [Reserve], area_count: Int) -> Bool {
+  (every named in reserves { named.area < area_count }) and every j in 0..reserves.size {
+    every i in 0..j { reserves[i].area != reserves[j].area }
+  }
+}
+
+// The named areas have their new reserves, and the others have the ones that they had.
+spec fn has_reserves(before: [Area], after: [Area], reserves: [Reserve]) -> Bool {
+  (every named in reserves { after[named.area].reserve == named.size }) and every i, area in after {
+    area.reserve == before[i].reserve or any named in reserves { named.area == i }
+  }
+}
+
 pub spec fn exact_rise(areas: [Area], reserves: [Reserve]) -> Int {
   reserves.sum(named => max(areas[named.area].size(), named.size) - areas[named.area].occupied())
 }
 
 spec fn exact_share(bytes: Int, grown: Int, total_growth: Int) -> Int {
   if total_growth <= 0 { 0 } else { bytes * grown / total_growth }
+}
+
+// Reserves can't give up more than the areas occupy.
+pub proof fn fall_is_bounded(areas: [Area], reserves: [Reserve]) {
+  require names_each_once(reserves, areas.size)
+  claim areas.sum(area => area.occupied()) + exact_rise(areas, reserves) >= 0
+  decreases reserves.size
+
+  if reserves.last() is some(named) {
+    rest = reserves[..reserves.size - 1]
+    changed = areas.with_item_at(named.area, Area { ..areas[named.area], reserve: named.size })
+    fall_is_bounded(changed, rest)
+    prove every other in rest { changed[other.area] == areas[other.area] }
+    prove exact_rise(changed, rest) == exact_rise(areas, rest)
+  }
 }
 
 proof fn share_rises(bytes: Int, less: Int, more: Int, total_growth: Int) {

@@ -12,7 +12,8 @@ fn laid_out(shapes: [(Int, Int, Int)]) -> List<Area> {
 fn planned_gaps(shapes: [(Int, Int, Int)], growing: Size, wanted: Size) -> List<Int> {
   var areas = laid_out(shapes), gaps = List<Int>(), start = 0
   areas[growing].end += wanted
-  plan(edit areas, shapes.sum(shape => shape.1 + shape.2))
+  capacity = shapes.sum(shape => shape.1 + shape.2)
+  plan(edit areas, capacity, capacity - used(areas))
   for index, area in areas {
     gaps.push(area.limit - start - shapes[index].1 - if index == growing { wanted } else { 0 })
     start = area.limit
@@ -42,7 +43,7 @@ test "a reserve is set aside before the spare bytes are shared, and only growth 
   areas[0].reserve = 100
   areas[1].reserve = 20
   areas[2].reserve = 10
-  plan(edit areas, 1400)
+  plan(edit areas, 1400, spare: 1200)
   expect areas.map(area => area.limit) == [100 + 40, 140 + 30 + 270 + 40, 1400]
   expect areas.map(area => area.baseline) == [60, 30, 70]
 }
@@ -50,7 +51,7 @@ test "a reserve is set aside before the spare bytes are shared, and only growth 
 test "if no area has grown, all the spare bytes are shared evenly" {
   var areas = laid_out([(0, 0, 10), (4, 4, 6), (9, 2, 8)])
   areas[0].reserve = 13
-  plan(edit areas, 30)
+  plan(edit areas, 30, spare: 11)
   expect areas.map(area => area.limit) == [13 + 4, 17 + 4 + 4, 25 + 2 + 3]
 }
 

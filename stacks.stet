@@ -7,7 +7,7 @@
 
 pub module
 
-import ./layout { Area }
+import ./layout { Area, growths }
 import ./shift
 
 // Areas are numbered from 0. A call panics if it names an area that doesn't exist. proved.stet
@@ -345,20 +345,18 @@ pub fn Memory.set_reserves(edit self, reserves: [Reserve]) fails Full {
     if wanted > spare {
       fail Full { wanted: Int(min(wanted, Int.max_value())), spare }
     }
-  }
 
-  layout.set_reserves(edit @areas, reserves)
-  spec requested = @areas
-  if needs_repack {
-    layout.plan(edit @areas, @region.size)
+    proof layout.fall_is_bounded(@areas, reserves)
+    layout.plan(edit @areas, @region.size, spare - Int(wanted), reserves)
     spec planned = @areas
     @bytes_moved += shift.shift(edit @region, edit @areas)
     @repack_count += 1
 
     // The shift left the gaps as they were planned.
     prove gaps(@areas) == layout.planned_gaps(planned)
-    prove growths(old @areas, @areas) == requested.map(each => each.grown_since(each))
+    prove growths(old @areas, @areas) == growths(old @areas, planned)
   } else {
+    layout.set_reserves(edit @areas, reserves)
     proof layout.sizes_fit(@areas, @region.size, @areas.size)
   }
 }
@@ -395,6 +393,7 @@ inline fn Memory.lengthen(edit self, area: Size, wanted: Size) -> Size fails Ful
 // Shares out the gaps again, so that an area has room for `wanted` more bytes.
 fn Memory.repack(edit self, area: Size, wanted: Size) fails Full {
   require area < @area_count()
+  proved require wanted >= @areas[area].unused_reserve()
   claim fails == (wanted > old @available(area))
   claim if fails full { full.describes(old self, area, wanted) }
   claim if fails full { full.wanted <= wanted }
@@ -418,7 +417,7 @@ fn Memory.repack(edit self, area: Size, wanted: Size) fails Full {
   // The plan counts the new bytes as part of the area, but they don't exist yet, so aren't moved.
   @areas[area].end += wanted
   spec requested = @areas
-  layout.plan(edit @areas, @region.size)
+  layout.plan(edit @areas, @region.size, spare - (wanted - unused))
   spec planned = @areas
   @areas[area].end -= wanted
   @bytes_moved += shift.shift(edit @region, edit @areas)
@@ -427,7 +426,7 @@ fn Memory.repack(edit self, area: Size, wanted: Size) fails Full {
   // The shift left the gaps as they were planned.
   spec after = lengthened(@areas, area, wanted)
   prove gaps(after) == layout.planned_gaps(planned)
-  prove growths(old @areas, after) == requested.map(each => each.grown_since(each))
+  prove growths(old @areas, after) == growths(requested, planned)
 }
 
 // The claims above are written in terms of these definitions, which are never compiled.
@@ -525,10 +524,6 @@ spec fn follows_growth(before: [Area], after: [Area]) -> Bool {
 spec fn gap_of(area: Area) -> Int { area.limit - max(area.end, area.start + area.reserve) }
 
 spec fn gaps(areas: [Area]) -> [Int] { areas.map(area => gap_of(area)) }
-
-spec fn growths(before: [Area], after: [Area]) -> [Int] {
-  range_list(0, min(before.size, after.size)).map(i => after[i].grown_since(before[i]))
-}
 
 // The areas as they'll be once one of them has its new bytes.
 spec fn lengthened(areas: [Area], area: Int, wanted: Int) -> [Area] {
