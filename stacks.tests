@@ -97,6 +97,19 @@ test "a request that's too large adds nothing" {
   expect "{Full { wanted: 4, spare: 3 }}" == "out of memory: wanted 4 bytes, with 3 spare"
 }
 
+test "a refusal has commas between the thousands of both its numbers" {
+  var memory = Memory(24_000), large = Memory(2_000_000)
+  memory.grow_by(0, 22_800, 0)
+  expect memory.grow_by(0, 1500, 0) fails first
+    and "{first}" == "out of memory: wanted 1,500 bytes, with 1,200 spare"
+
+  memory.grow_by(0, 1200, 0)
+  expect memory.push(0, 0) fails second
+    and "{second}" == "out of memory: wanted 1 byte, with 0 spare"
+  expect large.set_reserve(0, 3_000_000) fails third
+    and "{third}" == "out of memory: wanted 3,000,000 bytes, with 2,000,000 spare"
+}
+
 test "a memory of no bytes takes only empty requests" {
   var memory = Memory(0)
   memory.extend(5, "")
