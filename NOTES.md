@@ -18,6 +18,7 @@
 ## Other rules
 - Growth is net, and counts the request that caused this repack. So an area that shrank, or that grew and shrank back, has grown by 0.
 - The unit of rounding is one byte.
+- A refusal's message has commas between the thousands of both its numbers.
 - A gap is measured after the request that caused the repack has been met.
 - Bytes that don't divide evenly go to the first areas, one each.
 - Shrinking an area or lowering a reserve never repacks, and a `set_reserves` that names no areas does nothing.

@@ -51,7 +51,7 @@ pub data Full { wanted: Int, spare: Size } where wanted >= 0
 
 Full is Shown {
   fn text(self) -> Text {
-    "out of memory: wanted {@wanted.with_noun("byte", "bytes")}, with {@spare} spare"
+    "out of memory: wanted {@wanted.with_noun("byte", "bytes")}, with {@spare.with_commas()} spare"
   }
 }
 
