@@ -1,7 +1,7 @@
 # Notes
 
 ## Open questions
-- What should `replace_range` do when the new bytes don't fit? Removing and then inserting would lose the old bytes before the refusal, but rule 1 says that a refusal changes nothing, so the old bytes stay. For the same reason, `spare` is what's spare now, and `wanted` is the net growth that the reserve doesn't cover. The two calls would add the bytes that the removal freed to both numbers. The same requests are refused either way, and by the same shortfall.
+None.
 
 ## Rules that must always hold
 1. A request that fits is met. I'm refused room only when the whole memory has too few spare bytes for what my unused reserve doesn't cover, and a refusal changes nothing and tells me how many I wanted and how many are spare.
@@ -23,6 +23,7 @@
 - Bytes that don't divide evenly go to the first areas, one each.
 - Shrinking an area or lowering a reserve never repacks, and a `set_reserves` that names no areas does nothing.
 - `bytes_moved` counts repacking alone. It leaves out the bytes being added, and those that `insert`, `remove_range` and `replace_range` slide within their own area.
+- A refused replacement wants the net growth that the reserve doesn't cover, and gives the spare bytes as they stand, with the old bytes still in place.
 - Apart from any repack, a replacement never slides the bytes before its range.
 - The table of areas is kept beside the region, at 40 bytes an area, and doesn't come out of the capacity.
 - `repack_count` and `bytes_moved` never wrap or stop counting. A repack that would take either past 2^63 - 1 panics.
