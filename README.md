@@ -45,6 +45,10 @@ Disp X
 
 A call that adds bytes or sets reserves fails with `Full` if they don't fit. An area or a position that doesn't exist is the caller's mistake, and panics. So is naming an area twice in `set_reserves`.
 
+To insert or replace with bytes that are already in the memory, copy them out first, as in `memory.insert(list, 0, copy memory.bytes(operands))`. The compiler refuses the call otherwise.
+
+A memory can't be saved or compared as a whole. You can save each area's bytes and reserve, and add them to a new memory, but that won't have the same gaps, growth or totals.
+
 demo/main.stet draws a calculator's memory as it fills. Build it with `stet build demo/main.stet -o tmp/demo`, and run tmp/demo.
 
 ## Reserves
@@ -158,6 +162,8 @@ out of memory: wanted 9 bytes, with 6 spare
 
 ## Speed
 A push and its pop take about 3 ns together, much as a separate List for each area would (bench/main.stet). Repacks come faster as the memory nears full: filling 32 KiB a byte at a time took 1 repack to reach 90%, and 35 to reach the last byte, which moved 18 times the memory's size in all. With 1,000 areas in place of 12, the same fill took 3,558 repacks.
+
+Those 35 repacks aren't the worst case. When the 12 areas took turns to add one byte more than their gaps, filling 32 KiB took 657.
 
 An area that hasn't grown since the last repack keeps a gap of only about 1/120 of the spare bytes, if there are 12 areas. So two areas that take turns to hold something larger than that can cause a repack at every turn, even with half the memory spare. Give those areas reserves, as above.
 
