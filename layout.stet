@@ -178,7 +178,6 @@ fn measure_growth(edit areas: [Area]) -> Int {
   for index, edit area in areas {
     invariant 0 <= total <= (old areas)[..index].sum(each => each.occupied())
 
-    prove (old areas)[..index + 1].sum(each => each.occupied()) <= 1 << 56
     area.baseline = max(area.baseline, area.reserve)
     total += growth(area)
   }
@@ -235,7 +234,6 @@ fn share_by_growth(edit areas: [Area], bytes: Size, total_growth: Int) {
     edit area = areas[index]
     share = growth_share(bytes, growth(area), total_growth)
     spec shared += share
-    prove before[..index + 1].sum(each => growth(each)) <= total_growth
     proof shares_fit(bytes, shared, before[..index + 1].sum(each => growth(each)), total_growth)
     position += area.occupied() + share
     area.limit = position
@@ -374,8 +372,6 @@ pub proof fn fall_is_bounded(areas: [Area], reserves: [Reserve]) {
     rest = reserves[..reserves.size - 1]
     changed = areas.with_item_at(named.area, Area { ..areas[named.area], reserve: named.size })
     fall_is_bounded(changed, rest)
-    prove every other in rest { changed[other.area] == areas[other.area] }
-    prove exact_rise(changed, rest) == exact_rise(areas, rest)
   }
 }
 
