@@ -58,7 +58,7 @@ An area's reserve is a size that it can always grow to. It's 0 at first, and sta
 - Adding bytes uses the unused reserve first. Only the rest needs spare bytes, and a refusal gives that rest as `wanted`.
 - Setting reserves is refused if it would raise the total occupied by more than the spare bytes, and that rise is `wanted`. So what one area gives up in a call can pay for another. A reserve may be below its area's size.
 - An area's growth is how far its size is above both its size at the last repack and its reserve. If the call that repacks changes that reserve, the lower of the old and the new one counts. So neither raising a reserve nor filling one is growth, but bytes that filled a reserve become growth once it's lowered.
-- A reserve that an earlier call raised, and that still stands, covers the bytes below it, even those that were added before it was raised. They earn the area no gap.
+- A reserve that an earlier call raised, and that still stands, covers the bytes below it, even those that were added before it was raised. They don't count as growth.
 
 ### Keep room for the input line
 Once lists fill the memory, the input line couldn't take the command that deletes one. With a reserve it can, every time.
