@@ -5,25 +5,20 @@ None.
 
 ## Rules that must always hold
 1. A request that fits is met. I'm refused room only when the whole memory has too few spare bytes for what my unused reserve doesn't cover, and a refusal changes nothing and tells me how many I wanted and how many are spare.
-2. My bytes stay as I left them, in one piece, whatever the other areas do and however often the memory is repacked.
+2. A call changes only the bytes and the reserves that I ask it to. The rest stay as I left them, with each area's bytes in order and in one piece, whatever the other areas do and however often the memory is repacked.
 3. A repack moves each area at most once.
 4. An area that grew more never gets a smaller gap, apart from one byte of rounding, even when the call that repacks raises its reserve.
 5. The number of moved bytes that I'm told is the number that repacking really moved.
 6. Nothing uses a second buffer. Once the memory is made, no call allocates.
 7. Adding bytes that leave an area within its reserve is never refused, never repacks and moves no other area, whatever the other areas have done.
-8. Setting reserves happens whole or not at all, and never changes any area's bytes.
-9. Once I've replaced a range, the area holds the bytes that were before it, then the new bytes, then those that were after it.
-10. Replacing never changes another area's bytes, or any area's reserve.
+8. Setting reserves happens whole or not at all.
 
 ## Other rules
-- Growth is net, and counts the request that caused this repack. So an area that shrank, or that grew and shrank back, has grown by 0.
-- The unit of rounding is one byte.
-- A refusal's message has commas between the thousands of both its numbers.
-- A gap is measured after the request that caused the repack has been met.
-- Bytes that don't divide evenly go to the first areas, one each.
-- Shrinking an area or lowering a reserve never repacks, and a `set_reserves` that names no areas does nothing.
+- A repack counts the request that caused it, both in measuring growth and in measuring the gaps.
+- In a repack, bytes that don't divide evenly go to the first areas, one each.
+- A `set_reserves` that names no areas does nothing.
 - `bytes_moved` counts repacking alone. It leaves out the bytes being added, and those that `insert`, `remove_range` and `replace_range` slide within their own area.
 - A refused replacement wants the net growth that the reserve doesn't cover, and gives the spare bytes as they stand, with the old bytes still in place.
 - Apart from any repack, a replacement never slides the bytes before its range.
+- A refusal's message has commas between the thousands of both its numbers.
 - The table of areas is kept beside the region, at 40 bytes an area, and doesn't come out of the capacity.
-- `repack_count` and `bytes_moved` never wrap or stop counting. A repack that would take either past 2^63 - 1 panics.
