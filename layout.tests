@@ -9,7 +9,7 @@ fn laid_out(shapes: [(Int, Int, Int)]) -> List<Area> {
   areas
 }
 
-fn planned_gaps(shapes: [(Int, Int, Int)], growing: Size, wanted: Size) -> List<Int> {
+fn gaps_after_adding(shapes: [(Int, Int, Int)], growing: Size, wanted: Size) -> List<Int> {
   var areas = laid_out(shapes), gaps = List<Int>(), start = 0
   areas[growing].end += wanted
   capacity = shapes.sum(shape => shape.1 + shape.2)
@@ -30,11 +30,12 @@ test "new areas share the region evenly" {
 
 test "nine tenths of the spare bytes go by growth, and the rest evenly" {
   // The areas have grown by 30, 10 and 0, and 1,200 bytes are left over.
-  expect planned_gaps([(0, 25, 0), (40, 50, 5), (70, 70, 1200)], 0, 5) == [810 + 40, 270 + 40, 40]
+  expect gaps_after_adding([(0, 25, 0), (40, 50, 5), (70, 70, 1200)], 0, 5)
+    == [810 + 40, 270 + 40, 40]
 }
 
 test "an area that shrank gets only the even share" {
-  expect planned_gaps([(90, 10, 101), (5, 5, 0)], 1, 1) == [5, 95]
+  expect gaps_after_adding([(90, 10, 101), (5, 5, 0)], 1, 1) == [5, 95]
 }
 
 test "a reserve is set aside before the spare bytes are shared, and only growth above it counts" {
@@ -56,12 +57,12 @@ test "if no area has grown, all the spare bytes are shared evenly" {
 }
 
 test "a request may take every spare byte" {
-  expect planned_gaps([(0, 3, 4), (0, 3, 0), (0, 3, 2)], 1, 6) == [0, 0, 0]
+  expect gaps_after_adding([(0, 3, 4), (0, 3, 0), (0, 3, 2)], 1, 6) == [0, 0, 0]
 }
 
 test "the shares of a huge region don't overflow" {
   unit = 1 << 42
-  gaps = planned_gaps([(0, 2 * unit - 1, 0), (0, unit, 20 * unit + 1)], 0, 1)
+  gaps = gaps_after_adding([(0, 2 * unit - 1, 0), (0, unit, 20 * unit + 1)], 0, 1)
   expect gaps == [13 * unit, 7 * unit]
 }
 
@@ -79,7 +80,7 @@ test "every spare byte is shared out, and more growth never gets less" (
     shapes[i].1 - shapes[i].0 + if i == growing { wanted } else { 0 }
   })
 
-  gaps = planned_gaps(shapes, growing, wanted)
+  gaps = gaps_after_adding(shapes, growing, wanted)
   expect gaps.all(gap => gap >= 0) and gaps.sum() == free - wanted
   for a in 0..gaps.size {
     for b in 0..gaps.size {

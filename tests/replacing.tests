@@ -1,11 +1,7 @@
 // Worked examples of replacing a range. Most use a memory of 100 bytes in 4 areas.
 import sim
 import stacks { Full, Memory }
-import tasks
-
-fn starts(memory: Memory) -> List<Int> { List.filled_by(memory.area_count(), i => memory.start(i)) }
-
-fn gaps(memory: Memory) -> List<Int> { List.filled_by(memory.area_count(), i => memory.gap(i)) }
+import ./helpers { gaps, panics, starts }
 
 test "the new bytes may be more than the old, fewer, or as many" {
   var memory = Memory(100, 4)
@@ -72,23 +68,13 @@ test "a replacement uses the reserve first, and leaves it as it was" {
   expect memory.reserve(0) == 20 and memory.repack_count == 0
 }
 
-fn panics(area: Size, from: Size, to: Size, bytes: [u8]) -> Bool {
-  tasks.isolated(() => {
-    var memory = Memory(100, 4)
-    memory.extend(1, "abc") catch _ {}
-    memory.replace_range(area, from, to, bytes) catch _ {}
-  }) catch stop {
-    return stop.reason is :panic
-  }
-
-  false
-}
-
 test "a range or an area that doesn't exist panics, even if the bytes wouldn't fit" {
   sim.allow_panics(3)
   bytes = List.filled(each(0, 2, 500), u8('x'))
-  expect not panics(1, 2, 3, bytes)
-  expect panics(1, 2, 4, bytes) and panics(1, 2, 1, bytes) and panics(4, 0, 0, bytes)
+  expect not panics(memory => memory.replace_range(1, 2, 3, bytes))
+  expect panics(memory => memory.replace_range(1, 2, 4, bytes))
+  expect panics(memory => memory.replace_range(1, 2, 1, bytes))
+  expect panics(memory => memory.replace_range(4, 0, 0, bytes))
 }
 
 test "sliding a long area isn't counted as bytes moved" {

@@ -1,11 +1,7 @@
 // Worked examples of reserves. Most use a memory of 100 bytes in 4 areas.
 import sim
 import stacks { Full, Memory, Reserve }
-import tasks
-
-fn starts(memory: Memory) -> List<Int> { List.filled_by(memory.area_count(), i => memory.start(i)) }
-
-fn gaps(memory: Memory) -> List<Int> { List.filled_by(memory.area_count(), i => memory.gap(i)) }
+import ./helpers { gaps, panics, starts }
 
 fn reserves(memory: Memory) -> List<Int> {
   List.filled_by(memory.area_count(), i => memory.reserve(i))
@@ -62,7 +58,7 @@ test "filling a reserve isn't growth, but going beyond it is" {
   expect starts(memory) == [0, 82, 93, 99] and gaps(memory) == [37, 1, 1, 1]
 }
 
-test "growth is measured against the reserve that an area has now" {
+test "bytes that filled a reserve become growth once an earlier call has lowered it" {
   var memory = repacked_for_a_reserve()
   memory.grow_by(0, 30, 0)
   memory.set_reserve(0, 20)
@@ -81,7 +77,7 @@ test "an area keeps its growth when the call that repacks raises its reserve" {
   expect gaps(memory) == [48, 13, 2, 2] and starts(memory) == [0, 78, 96, 98]
 }
 
-test "the reserve that it had before that call still covers its bytes" {
+test "bytes within a reserve aren't growth when the call that repacks raises it" {
   var memory = Memory(100, 4)
   memory.set_reserve(0, 8)
   memory.grow_by(0, 20, 0)
@@ -196,22 +192,13 @@ test "naming no areas changes nothing" {
   expect memory == repacked_for_a_reserve()
 }
 
-fn panics(pairs: [(Size, Size)]) -> Bool {
-  tasks.isolated(() => {
-    var memory = Memory(100, 4)
-    memory.set_reserves(named(pairs)) catch _ {}
-  }) catch stop {
-    return stop.reason is :panic
-  }
-
-  false
-}
-
 test "naming an area twice, or one that doesn't exist, panics even if the call wouldn't fit" {
   sim.allow_panics(4)
-  expect not panics([(1, 5), (2, 500)])
-  expect panics([(1, 5), (1, 5)]) and panics([(1, 500), (2, 0), (1, 0)])
-  expect panics([(4, 0)]) and panics([(0, 500), (4, 5)])
+  expect not panics(memory => memory.set_reserves(named([(1, 5), (2, 500)])))
+  expect panics(memory => memory.set_reserves(named([(1, 5), (1, 5)])))
+  expect panics(memory => memory.set_reserves(named([(1, 500), (2, 0), (1, 0)])))
+  expect panics(memory => memory.set_reserves(named([(4, 0)])))
+  expect panics(memory => memory.set_reserves(named([(0, 500), (4, 5)])))
 }
 
 test "huge reserves are refused like any others" {
