@@ -72,3 +72,59 @@ fn main() {
   Console.print("{memory.size(18)} {memory.gap(19)} {memory.start(count - 1)}")
 }
 END
+
+# A caller can state its own claims in the package's terms, and prove them from the package's.
+prove_strictly <<'END'
+import local/stacks { Memory, Reserve }
+
+fn add(edit memory: Memory, area: Size, bytes: [u8]) {
+  require area < memory.area_count()
+  claim fails == (bytes.size > old memory.available(area))
+  claim if fails full { full.describes(old memory, area, bytes.size) }
+  claim memory.keeps_other_areas(old memory, area) and memory.has_same_reserves(old memory)
+  claim memory.has_same_layout(old memory) or memory.is_repack_of(old memory)
+  claim if old memory.size(area) + bytes.size <= old memory.occupied(area) + old memory.gap(area) {
+    succeeds and memory.start(area) == old memory.start(area)
+  }
+
+  claim if memory.repack_count != old memory.repack_count and old memory.reserve(area) == 0 {
+    every other in 0..memory.area_count() {
+      if memory.gain_since(old memory, area) >= memory.gain_since(old memory, other) {
+        memory.gap(area) + 1 >= memory.gap(other)
+      }
+    }
+  }
+
+  memory.extend(area, bytes)
+}
+
+fn reserve_all(edit memory: Memory, reserves: [Reserve; 2]) {
+  require reserves[0].area < reserves[1].area < memory.area_count()
+  claim fails == ((old memory).rise_for(reserves) > old memory.spare())
+  claim if succeeds { memory.has_reserves(old memory, reserves) }
+  claim if succeeds {
+    memory.available(reserves[1].area) + memory.size(reserves[1].area) >= reserves[1].size
+  }
+
+  claim memory.has_same_contents(old memory)
+
+  memory.set_reserves(reserves)
+}
+
+fn reserve_then_add(edit memory: Memory, area: Size, bytes: [u8]) -> Bool {
+  require area < memory.area_count(), memory.size(area) == 0
+  claim succeeds and result == (bytes.size <= old memory.available(area))
+  claim if succeeds and result { memory.bytes(area) == bytes }
+
+  memory.set_reserve(area, bytes.size) catch _ { return false }
+  memory.extend(area, bytes)
+  true
+}
+
+fn main() {
+  var memory = Memory(64), text = Env.args().size.text()
+  _ = reserve_then_add(edit memory, 3, text)
+  add(edit memory, 0, text)
+  reserve_all(edit memory, [Reserve { area: 1, size: 5 }, Reserve { area: 2, size: text.size }])
+}
+END
