@@ -1,5 +1,12 @@
 // Decides where the areas should lie. Nothing here touches their bytes.
 
+part proofs/layout
+
+import ./terms/areas as terms {
+  exact_rise, exact_share, grown_since, growths, is_garwicks_split, is_plan, is_tiling,
+  names_each_once, planned_gap, planned_gaps, records_reserves, target,
+}
+
 // An area's bytes are start..end of the region. Any unused reserve comes next, and then its gap,
 // which ends at limit. The next area starts there.
 pub data Area {
@@ -78,7 +85,7 @@ pub fn rise(areas: [Area], reserves: [Reserve]) -> i128 {
 pub fn set_reserves(edit areas: [Area], reserves: [Reserve]) {
   proved require names_each_once(reserves, areas.size)
   claim every i, area in areas { area == Area { ..(old areas)[i], reserve: area.reserve } }
-  claim has_reserves(old areas, areas, reserves)
+  claim records_reserves(old areas, areas, reserves)
   claim areas.sum(area => area.occupied())
     == (old areas).sum(area => area.occupied()) + exact_rise(old areas, reserves)
   claim never panics
@@ -104,7 +111,7 @@ pub fn plan(edit areas: [Area], capacity: Size, spare: Size, reserves: [Reserve]
   proved require areas.sum(area => area.occupied()) + exact_rise(areas, reserves) + spare
     == capacity
   claim never panics
-  claim is_plan(areas, capacity) and has_reserves(old areas, areas, reserves)
+  claim is_plan(areas, capacity) and records_reserves(old areas, areas, reserves)
   claim every i, area in areas {
     area.start == (old areas)[i].start
       and area.end == (old areas)[i].end
@@ -113,7 +120,7 @@ pub fn plan(edit areas: [Area], capacity: Size, spare: Size, reserves: [Reserve]
 
   claim every i in 0..areas.size {
     every j in 0..areas.size {
-      if areas[i].grown_since((old areas)[i]) >= areas[j].grown_since((old areas)[j]) {
+      if grown_since((old areas)[i], areas[i]) >= grown_since((old areas)[j], areas[j]) {
         planned_gap(areas, i) + 1 >= planned_gap(areas, j)
       }
     }
@@ -281,176 +288,4 @@ fn growth_share(bytes: Size, grown: Size, total_growth: Int) -> Size {
   claim result * total_growth <= bytes * grown
 
   if grown == 0 { 0 } else { bytes.mul_div(grown, total_growth, :floor) else never }
-}
-
-// The rest of this file is for the claims and their proofs, and is never compiled.
-
-// The areas, their unused reserves and their gaps cover the region exactly, in order.
-pub spec fn is_tiling(areas: [Area], capacity: Int) -> Bool {
-  areas.size >= 1
-    and areas[areas.size - 1].limit == capacity
-    and (every i, area in areas {
-      area.start == target(areas, i) and area.start + area.occupied() <= area.limit <= capacity
-    })
-    and every j in 0..areas.size {
-      every i in 0..j { areas[i].limit <= areas[j].start }
-    }
-}
-
-// The limits divide the whole region, and each area would fit below its own.
-pub spec fn is_plan(areas: [Area], capacity: Int) -> Bool {
-  areas.size >= 1
-    and areas[areas.size - 1].limit == capacity
-    and every i in 0..areas.size { planned_gap(areas, i) >= 0 }
-}
-
-// Where an area should start.
-pub spec fn target(areas: [Area], index: Int) -> Int {
-  if 1 <= index <= areas.size { areas[index - 1].limit } else { 0 }
-}
-
-pub spec fn planned_gap(areas: [Area], index: Int) -> Int {
-  areas[index].limit - target(areas, index) - areas[index].occupied()
-}
-
-pub spec fn planned_gaps(areas: [Area]) -> [Int] {
-  range_list(0, areas.size).map(i => planned_gap(areas, i))
-}
-
-// How much larger an area is than it was at the repack that `earlier` remembers, leaving out what
-// the lower of their two reserves covers.
-pub spec fn Area.grown_since(self, earlier: Area) -> Int {
-  max(min(@end - @start - earlier.baseline, @end - @start - min(earlier.reserve, @reserve)), 0)
-}
-
-pub spec fn growths(before: [Area], after: [Area]) -> [Int] {
-  range_list(0, min(before.size, after.size)).map(i => after[i].grown_since(before[i]))
-}
-
-// Each gap has its share by growth of nine tenths of all the gaps, rounded down. What they have
-// beyond that is equal, except that the first ones may have a byte more. Only one split fits this.
-pub spec fn is_garwicks_split(gaps: [Int], growths: [Int]) -> Bool {
-  for_growth = gaps.sum() * 9 / 10
-  gaps.size == growths.size and every j in 0..gaps.size {
-    every i in 0..j {
-      0
-        <= (gaps[i] - exact_share(for_growth, growths[i], growths.sum()))
-          - (gaps[j] - exact_share(for_growth, growths[j], growths.sum()))
-        <= 1
-    }
-  }
-}
-
-spec fn names_each_once(reserves: [Reserve], area_count: Int) -> Bool {
-  (every named in reserves { named.area < area_count }) and every j in 0..reserves.size {
-    every i in 0..j { reserves[i].area != reserves[j].area }
-  }
-}
-
-// The named areas have their new reserves, and the others have the ones that they had.
-spec fn has_reserves(before: [Area], after: [Area], reserves: [Reserve]) -> Bool {
-  (every named in reserves { after[named.area].reserve == named.size }) and every i, area in after {
-    area.reserve == before[i].reserve or any named in reserves { named.area == i }
-  }
-}
-
-pub spec fn exact_rise(areas: [Area], reserves: [Reserve]) -> Int {
-  reserves.sum(named => max(areas[named.area].size(), named.size) - areas[named.area].occupied())
-}
-
-spec fn exact_share(bytes: Int, grown: Int, total_growth: Int) -> Int {
-  if total_growth <= 0 { 0 } else { bytes * grown / total_growth }
-}
-
-// Reserves can't give up more than the areas occupy.
-pub proof fn fall_is_bounded(areas: [Area], reserves: [Reserve]) {
-  require names_each_once(reserves, areas.size)
-  claim areas.sum(area => area.occupied()) + exact_rise(areas, reserves) >= 0
-  decreases reserves.size
-
-  if reserves.last() is some(named) {
-    rest = reserves[..reserves.size - 1]
-    changed = areas.with_item_at(named.area, Area { ..areas[named.area], reserve: named.size })
-    fall_is_bounded(changed, rest)
-  }
-}
-
-proof fn share_rises(bytes: Int, less: Int, more: Int, total_growth: Int) {
-  claim if bytes >= 0 and 0 <= less <= more {
-    0 <= exact_share(bytes, less, total_growth) <= exact_share(bytes, more, total_growth)
-  }
-}
-
-// Shares that are rounded down, for part of the growth, come to no more than there is.
-proof fn shares_fit(bytes: Int, shared: Int, grown: Int, total_growth: Int) {
-  require bytes >= 0, grown <= total_growth, shared * total_growth <= bytes * grown
-  claim if total_growth > 0 { shared <= bytes }
-}
-
-pub proof fn plan_is_ordered(areas: [Area], capacity: Int) {
-  require is_plan(areas, capacity)
-  claim every area in areas { area.limit <= capacity }
-  claim every j in 0..areas.size {
-    every i in 0..j { areas[i].limit <= target(areas, j) }
-  }
-}
-
-// The first `count` planned gaps are all that those areas leave of the room below the next one.
-proof fn gaps_are_the_rest(before: [Area], areas: [Area], count: Int) {
-  require before.size == areas.size, 0 <= count <= areas.size
-  require every i, area in areas { area.occupied() == before[i].occupied() }
-  claim planned_gaps(areas)[..count].sum()
-    == target(areas, count) - before[..count].sum(area => area.occupied())
-
-  if count > 0 { gaps_are_the_rest(before, areas, count - 1) }
-}
-
-// The first `count` areas fit below where the next one starts.
-pub proof fn sizes_fit(areas: [Area], capacity: Int, count: Int) {
-  require is_tiling(areas, capacity), 0 <= count <= areas.size
-  claim 0 <= areas[..count].sum(area => area.occupied()) <= target(areas, count)
-
-  if count > 0 { sizes_fit(areas, capacity, count - 1) }
-}
-
-// They'd still fit if one of them filled its gap.
-pub proof fn gap_is_spare(areas: [Area], capacity: Int, index: Int, count: Int) {
-  require is_tiling(areas, capacity), 0 <= index < count <= areas.size
-  claim areas[..count].sum(area => area.occupied()) + planned_gap(areas, index)
-    <= target(areas, count)
-
-  if count == index + 1 {
-    sizes_fit(areas, capacity, index)
-  } else {
-    gap_is_spare(areas, capacity, index, count - 1)
-  }
-}
-
-// If one split gave some area more than another split did, it would give every area at least as
-// much, and so come to more in all.
-proof fn split_is_unique(a: [Int], b: [Int], growths: [Int], index: Int) {
-  require is_garwicks_split(a, growths) and is_garwicks_split(b, growths) and a.sum() == b.sum()
-  require 0 <= index < a.size
-  claim a[index] <= b[index]
-}
-
-// What the areas occupy and how much they've grown settle where Garwick's method puts them.
-pub proof fn plan_is_unique(a: [Area], b: [Area], capacity: Int, growths: [Int]) {
-  require is_plan(a, capacity) and is_plan(b, capacity) and a.size == b.size
-  require every i, area in a { area.occupied() == b[i].occupied() }
-  require is_garwicks_split(planned_gaps(a), growths)
-  require is_garwicks_split(planned_gaps(b), growths)
-  claim every i, area in a { area.limit == b[i].limit }
-
-  gaps_are_the_rest(a, a, a.size)
-  gaps_are_the_rest(a, b, a.size)
-  prove every i in 0..a.size { planned_gaps(a)[i] == planned_gaps(b)[i] } by {
-    split_is_unique(planned_gaps(a), planned_gaps(b), growths, i)
-  }
-
-  prove planned_gaps(a) == planned_gaps(b)
-  prove every i, area in a { area.limit == b[i].limit } by {
-    gaps_are_the_rest(a, a, i + 1)
-    gaps_are_the_rest(a, b, i + 1)
-  }
 }

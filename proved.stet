@@ -1,6 +1,9 @@
 // Rules that can't be claimed on one of Memory's own methods, stated on functions that call them as
 // a user would. This isn't a pub module, so users can't import it.
+import ./layout
+import ./shift
 import ./stacks { Memory, Reserve }
+import ./terms/areas as terms { gaps, growths, planned_gaps }
 
 // The calls that change an area, with their other arguments.
 pub type Change =
@@ -88,6 +91,7 @@ spec fn has_valid_positions(memory: Memory, area: Size, change: Change) -> Bool 
   }
 }
 
+// This is stated apart from the methods' claims on when they fail, for the same reason.
 spec fn spare_wanted(memory: Memory, area: Size, change: Change) -> Int {
   match change {
     :set_reserve(reserve) => max(memory.size(area), reserve) - memory.occupied(area)
@@ -137,9 +141,32 @@ pub fn replace_both_ways(
   spec (first, removed) = (one, two)
   two.insert(area, from, bytes)
   one.replace_range(area, from, to, bytes)
-  proof if one.repack_count != first.repack_count {
-    stacks.repacks_agree(first, one, removed, two, area)
+  proof if one.repack_count != first.repack_count { repacks_agree(first, one, removed, two, area) }
+}
+
+// Two memories that differed only in one area's contents, and were each repacked to hold the same
+// things, have their areas in the same places. Each counted that area at the size that it had.
+proof fn repacks_agree(before_a: Memory, a: Memory, before_b: Memory, b: Memory, area: Size) {
+  require area < a.area_count()
+  require before_b.keeps_other_areas(before_a, area) and before_b.has_same_layout(before_a)
+  require before_b.has_same_reserves(before_a)
+  require a.is_repack_of(before_a) and b.is_repack_of(before_b)
+  require a.has_same_contents(b) and a.has_same_reserves(b)
+  claim every i in 0..a.area_count() { a.start(i) == b.start(i) and a.gap(i) == b.gap(i) }
+  claim if a.start(area) == before_a.start(area) {
+    a.bytes_moved == b.bytes_moved
+  } else {
+    a.bytes_moved - before_a.size(area) == b.bytes_moved - before_b.size(area)
   }
+
+  (old_a, new_a) = (before_a.area_table(), a.area_table())
+  (old_b, new_b) = (before_b.area_table(), b.area_table())
+  prove gaps(new_a) == planned_gaps(new_a)
+  prove gaps(new_b) == planned_gaps(new_b)
+  prove growths(old_a, new_a) == growths(old_b, new_b)
+
+  layout.plan_is_unique(new_a, new_b, a.capacity(), growths(old_a, new_a))
+  shift.displaced_differs_at(old_a, new_a, old_b, new_b, area)
 }
 
 // The calls that describe the layout agree with each other: an area's bytes, its unused reserve and

@@ -7,8 +7,11 @@
 
 pub module
 
-import ./layout { Area, growths }
+part terms/memory
+
+import ./layout { Area }
 import ./shift
+import ./terms/areas as terms
 
 // Areas are numbered from 0. A call panics if it names an area that doesn't exist. proved.stet
 // shows that valid calls don't, and test/methods.sh checks that a new method is there too.
@@ -19,7 +22,7 @@ pub type Memory {
   pub readonly bytes_moved: Int,   // How many bytes all those repacks have moved.
 }
   // No area overlaps another, and every byte is in an area, an unused reserve or a gap.
-  claim layout.is_tiling(@areas, @region.size)
+  claim terms.is_tiling(@areas, @region.size)
   claim every pub method except [bytes] {
     if @repack_count == old @repack_count {
       @has_same_layout(old self)
@@ -334,7 +337,7 @@ pub fn Memory.set_reserves(edit self, reserves: [Reserve]) fails Full {
   claim @has_same_contents(old self)
   claim never allocates
 
-  prove rise == layout.exact_rise(@areas, reserves)
+  prove rise == terms.exact_rise(@areas, reserves)
 
   // Reserves that stop short of the next area can only take gaps, which are spare.
   needs_repack = reserves.any(named => named.size > @areas[named.area].room())
@@ -353,8 +356,8 @@ pub fn Memory.set_reserves(edit self, reserves: [Reserve]) fails Full {
     @repack_count += 1
 
     // The shift left the gaps as they were planned.
-    prove gaps(@areas) == layout.planned_gaps(planned)
-    prove growths(old @areas, @areas) == growths(old @areas, planned)
+    prove terms.gaps(@areas) == terms.planned_gaps(planned)
+    prove terms.growths(old @areas, @areas) == terms.growths(old @areas, planned)
   } else {
     layout.set_reserves(edit @areas, reserves)
     proof layout.sizes_fit(@areas, @region.size, @areas.size)
@@ -406,9 +409,9 @@ fn Memory.repack(edit self, area: Size, wanted: Size) fails Full {
   claim @has_same_contents(old self) and @has_same_reserves(old self)
   claim if succeeds {
     @repack_count == old @repack_count + 1
-      and @bytes_moved == old @bytes_moved + shift.displaced(old @areas, @areas)
-      and is_fair(old @areas, lengthened(@areas, area, wanted))
-      and follows_growth(old @areas, lengthened(@areas, area, wanted))
+      and @bytes_moved == old @bytes_moved + terms.displaced(old @areas, @areas)
+      and terms.is_fair(old @areas, terms.lengthened(@areas, area, wanted))
+      and terms.follows_growth(old @areas, terms.lengthened(@areas, area, wanted))
   }
 
   (unused, spare) = (@areas[area].unused_reserve(), @spare())
@@ -424,137 +427,7 @@ fn Memory.repack(edit self, area: Size, wanted: Size) fails Full {
   @repack_count += 1
 
   // The shift left the gaps as they were planned.
-  spec after = lengthened(@areas, area, wanted)
-  prove gaps(after) == layout.planned_gaps(planned)
-  prove growths(old @areas, after) == growths(requested, planned)
-}
-
-// The claims above are written in terms of these definitions, which are never compiled.
-
-// Only the given area's contents may differ from what they were.
-pub spec fn Memory.keeps_other_areas(self, before: Memory, area: Int) -> Bool {
-  @capacity() == before.capacity()
-    and @area_count() == before.area_count()
-    and every other in 0..@area_count() { other == area or @bytes(other) == before.bytes(other) }
-}
-
-pub spec fn Memory.has_same_contents(self, before: Memory) -> Bool {
-  @capacity() == before.capacity()
-    and @area_count() == before.area_count()
-    and every area in 0..@area_count() { @bytes(area) == before.bytes(area) }
-}
-
-pub spec fn Memory.has_same_reserves(self, before: Memory) -> Bool {
-  @area_count() == before.area_count()
-    and every area in 0..@area_count() { @reserve(area) == before.reserve(area) }
-}
-
-pub spec fn Memory.occupied(self, area: Size) -> Int { max(@size(area), @reserve(area)) }
-
-// The named areas have their new reserves, and the others have the ones that they had.
-pub spec fn Memory.has_reserves(self, before: Memory, reserves: [Reserve]) -> Bool {
-  (every named in reserves { @reserve(named.area) == named.size })
-    and every area in 0..@area_count() {
-      @reserve(area) == before.reserve(area) or any named in reserves { named.area == area }
-    }
-}
-
-// How much these reserves would raise the total that the areas occupy.
-pub spec fn Memory.rise_for(self, reserves: [Reserve]) -> Int {
-  reserves.sum(named => max(@size(named.area), named.size) - @occupied(named.area))
-}
-
-// The refusal of `count` more bytes for an area wants just those that its reserve doesn't cover.
-pub spec fn Full.describes(self, memory: Memory, area: Size, count: Int) -> Bool {
-  @wanted == memory.size(area) + count - memory.occupied(area) and @spare == memory.spare()
-}
-
-// No area has moved, and growth is still measured from the same sizes.
-pub spec fn Memory.has_same_layout(self, before: Memory) -> Bool {
-  @repack_count == before.repack_count
-    and @bytes_moved == before.bytes_moved
-    and @areas.size == before.areas.size
-    and every i, area in @areas {
-      area.start == before.areas[i].start and area.baseline == before.areas[i].baseline
-    }
-}
-
-// What each area occupies has risen by no more than the gap that it had.
-spec fn Memory.fits_layout_of(self, before: Memory) -> Bool {
-  @area_count() == before.area_count() and every area in 0..@area_count() {
-    @occupied(area) <= before.occupied(area) + before.gap(area)
-  }
-}
-
-// There has been one fair repack, which reported the sizes of just the areas that are now
-// elsewhere.
-pub spec fn Memory.is_repack_of(self, before: Memory) -> Bool {
-  @repack_count == before.repack_count + 1
-    and @bytes_moved == before.bytes_moved + shift.displaced(before.areas, @areas)
-    and is_fair(before.areas, @areas)
-    and follows_growth(before.areas, @areas)
-}
-
-// An area that grew at least as much as another has a gap that's at most a byte smaller, and growth
-// is measured afresh from here. One that shrank, or is within its reserves both before and after
-// the call, has grown by 0.
-spec fn is_fair(before: [Area], after: [Area]) -> Bool {
-  after.size == before.size
-    and (every area in after { area.baseline == area.size() })
-    and every i, a in after {
-      every j, b in after {
-        if max(a.size() - max(before[i].baseline, min(before[i].reserve, a.reserve)), 0)
-            >= max(b.size() - max(before[j].baseline, min(before[j].reserve, b.reserve)), 0) {
-          gap_of(a) + 1 >= gap_of(b)
-        }
-      }
-    }
-}
-
-// How much larger an area is than it was at the last repack that `before` had.
-pub spec fn Memory.gain_since(self, before: Memory, area: Size) -> Int {
-  max(@size(area) - before.areas[area].baseline, 0)
-}
-
-// The gaps are just those that Garwick's method gives for the growth since the last repack.
-spec fn follows_growth(before: [Area], after: [Area]) -> Bool {
-  after.size == before.size and layout.is_garwicks_split(gaps(after), growths(before, after))
-}
-
-spec fn gap_of(area: Area) -> Int { area.limit - max(area.end, area.start + area.reserve) }
-
-spec fn gaps(areas: [Area]) -> [Int] { areas.map(area => gap_of(area)) }
-
-// The areas as they'll be once one of them has its new bytes.
-spec fn lengthened(areas: [Area], area: Int, wanted: Int) -> [Area] {
-  areas.with_item_at(area, Area { ..areas[area], end: areas[area].end + wanted })
-}
-
-// Two memories that differed only in one area's contents, and were each repacked to hold the same
-// things, have their areas in the same places. Each counted that area at the size that it had.
-internal proof fn repacks_agree(
-  before_a: Memory,
-  a: Memory,
-  before_b: Memory,
-  b: Memory,
-  area: Size,
-) {
-  require area < a.area_count()
-  require before_b.keeps_other_areas(before_a, area) and before_b.has_same_layout(before_a)
-  require before_b.has_same_reserves(before_a)
-  require a.is_repack_of(before_a) and b.is_repack_of(before_b)
-  require a.has_same_contents(b) and a.has_same_reserves(b)
-  claim every i in 0..a.area_count() { a.start(i) == b.start(i) and a.gap(i) == b.gap(i) }
-  claim if a.start(area) == before_a.start(area) {
-    a.bytes_moved == b.bytes_moved
-  } else {
-    a.bytes_moved - before_a.size(area) == b.bytes_moved - before_b.size(area)
-  }
-
-  prove gaps(a.areas) == layout.planned_gaps(a.areas)
-  prove gaps(b.areas) == layout.planned_gaps(b.areas)
-  prove growths(before_a.areas, a.areas) == growths(before_b.areas, b.areas)
-
-  layout.plan_is_unique(a.areas, b.areas, a.capacity(), growths(before_a.areas, a.areas))
-  shift.displaced_differs_at(before_a.areas, a.areas, before_b.areas, b.areas, area)
+  spec after = terms.lengthened(@areas, area, wanted)
+  prove terms.gaps(after) == terms.planned_gaps(planned)
+  prove terms.growths(old @areas, after) == terms.growths(requested, planned)
 }
