@@ -3,22 +3,31 @@
 part proofs/layout
 
 import ./terms/areas as terms {
-  exact_rise, exact_share, grown_since, growths, is_garwicks_split, is_plan, is_tiling,
-  names_each_once, planned_gap, planned_gaps, records_reserves, target,
+  exact_rise, exact_share, exact_wanted, growths, is_garwicks_split, is_plan, is_tiling, is_valid,
+  lengthened, names_each_once, planned_gap, planned_gaps, planned_room, records_reserves, target,
 }
 
+// The most that a Size holds. An area's end and limit are Sizes, so the sums that a plan makes have
+// to stay within this. Callers can prove that they do, since no region is nearly so large.
+const largest_size = Size.largest()
+
 // An area's bytes are start..end of the region. Any unused reserve comes next, and then its gap,
-// which ends at limit. The next area starts there.
+// which ends at limit. The next area starts there, or will once a planned repack has shifted it.
 pub data Area {
   start: Size,
   end: Size,
   limit: Size,
-  baseline: Size,     // Its size after the last repack, from which its growth is measured.
+  baseline: Size,     // The size that the last repack planned for, from which growth is measured.
   reserve: Size = 0,  // A size that it can always grow to.
 } where start <= end
 
 // An area's number, and the reserve that it should have.
 pub data Reserve { area: Size, size: Size }
+
+// What a call needs room for: `count` more bytes at the end of `area`, and new reserves. No call
+// asks for both, so the spare bytes that each part needs can be counted separately.
+pub data Request { area: Size = 0, count: Size = 0, reserves: [Reserve] = [] }
+  where count == 0 or reserves.size == 0
 
 pub fn Area.size(self) -> Size { @end - @start }
 
@@ -30,7 +39,7 @@ pub fn Area.unused_reserve(self) -> Size { @occupied() - @size() }
 // The most that it can occupy without running into the next area.
 pub fn Area.room(self) -> Int { @limit - @start }
 
-// Lays out empty areas over a region, with equal gaps.
+// Lays out empty areas over a region, with equal gaps. The first areas get any bytes left over.
 pub fn spread_evenly(capacity: Size, count: Size) -> List<Area> {
   require count >= 1
 
@@ -48,34 +57,42 @@ pub fn spread_evenly(capacity: Size, count: Size) -> List<Area> {
 
   claim never panics
 
-  var areas = List.filled(count, Area { start: 0, end: 0, limit: 0, baseline: 0 })
-  share_evenly(edit areas, capacity)
-  proof plan_is_ordered(areas, capacity)
-  for index in 1..count {
-    start = areas[index - 1].limit
-    areas[index] = Area { ..areas[index], start, end: start }
+  (each, odd) = (capacity / count, capacity % count)
+  var areas = List.filled(count, Area { start: 0, end: 0, limit: 0, baseline: 0 }), start = 0
+  for index in 0..count {
+    invariant start == index * each + min(index, odd) and start == target(areas, index)
+
+    limit = start + each + Int(index < odd)
+    areas[index] = Area { start, end: start, limit, baseline: 0 }
+    start = limit
   }
 
+  proof plan_is_ordered(areas, capacity)
   areas
 }
 
-// The total that the areas occupy.
-pub fn used(areas: [Area]) -> Int {
-  proved require areas.sum(area => area.occupied()) <= 1 << 56
+pub fn total_occupied(areas: [Area]) -> Int {
+  proved require areas.sum(area => area.occupied()) <= largest_size
   claim never panics
 
   areas.sum(area => area.occupied())
 }
 
-// How much more the areas would occupy with these reserves.
-pub fn rise(areas: [Area], reserves: [Reserve]) -> i128 {
-  proved require every named in reserves { named.area < areas.size }
-  claim result == exact_rise(areas, reserves)
+// How many spare bytes a request needs, which is negative if it gives up more than it takes.
+pub fn spare_wanted(areas: [Area], request: Request) -> i128 {
+  proved require is_valid(request, areas.size)
+  claim result == exact_wanted(areas, request)
   claim never panics
 
-  var total: i128 = 0
-  for named in reserves {
-    total += max(areas[named.area].size(), named.size) - areas[named.area].occupied()
+  // This is a claim of its own so that it's quick to prove. It lets an importer bound a refusal.
+  claim if request.reserves.size == 0 { result <= request.count }
+
+  // Only the total can be too large for an Int, and working out its parts as Ints is faster.
+  uncovered = max(request.count - areas[request.area].unused_reserve(), 0)
+  var total: i128 = uncovered
+  for named in request.reserves {
+    rise = max(areas[named.area].size(), named.size) - areas[named.area].occupied()
+    total += rise
   }
 
   total
@@ -100,51 +117,55 @@ pub fn set_reserves(edit areas: [Area], reserves: [Reserve]) {
 }
 
 // Garwick's method. Nine tenths of the spare bytes are shared in proportion to growth, and the rest
-// evenly. An area that needs more room should already have the end that it wants, or be named in
-// `reserves`, which this records. `spare` is what's left once they all have that room.
+// evenly. `spare` is what will be left once the request is met.
 //
-// This sets each area's limit, which is where the next one should start, and leaves every start and
-// end for shift.stet to change as it moves the bytes. So the plan needs no table of its own.
-pub fn plan(edit areas: [Area], capacity: Size, spare: Size, reserves: [Reserve] = []) {
-  proved require areas.size >= 1 and names_each_once(reserves, areas.size)
-  proved require areas.sum(area => area.occupied()) <= 1 << 56
-  proved require areas.sum(area => area.occupied()) + exact_rise(areas, reserves) + spare
-    == capacity
+// This records the request's reserves, and sets each area's baseline and its limit, which is where
+// the next one should start. It leaves every start and end for shift.stet to change as it moves the
+// bytes. So the plan needs no table of its own.
+pub fn plan(edit areas: [Area], request: Request, spare: Size) {
+  proved require is_valid(request, areas.size)
+  proved require areas[request.area].end + request.count <= largest_size
+  proved require areas.sum(area => area.occupied()) + request.count <= largest_size
+  proved require areas.sum(area => area.occupied()) + exact_wanted(areas, request) + spare
+    <= largest_size
+  spec capacity =
+    (old areas).sum(area => area.occupied()) + exact_wanted(old areas, request) + spare
   claim never panics
-  claim is_plan(areas, capacity) and records_reserves(old areas, areas, reserves)
+  claim records_reserves(old areas, areas, request.reserves)
   claim every i, area in areas {
-    area.start == (old areas)[i].start
-      and area.end == (old areas)[i].end
-      and area.baseline == area.size()
+    area.start == (old areas)[i].start and area.end == (old areas)[i].end
   }
 
-  claim every i in 0..areas.size {
-    every j in 0..areas.size {
-      if grown_since((old areas)[i], areas[i]) >= grown_since((old areas)[j], areas[j]) {
-        planned_gap(areas, i) + 1 >= planned_gap(areas, j)
-      }
-    }
-  }
+  claim every area in lengthened(areas, request) { area.baseline == area.size() }
+  claim is_plan(lengthened(areas, request), capacity)
+  claim is_garwicks_split(
+    planned_gaps(lengthened(areas, request)),
+    growths(old areas, lengthened(areas, request)),
+  )
 
-  claim is_garwicks_split(planned_gaps(areas), growths(old areas, areas))
+  // The new bytes count as part of their area while it's planned. They're left out again at the
+  // end, since they don't exist yet and so mustn't be moved.
+  areas[request.area].end += request.count
 
   // Growth is measured while each area has the lower of its old and new reserves.
-  lower_reserves(edit areas, reserves)
-  total_growth = measure_growth(edit areas)
-  set_reserves(edit areas, reserves)
-
-  spec before = areas
-  for_growth = spare * 9 / 10
-  share_by_growth(edit areas, for_growth, total_growth)
-  share_evenly(edit areas, capacity - areas[areas.size - 1].limit)
+  lower_reserves(edit areas, request.reserves)
+  spec lowered = areas
+  shared = share_by_growth(edit areas, spare * 9 / 10)
+  set_reserves(edit areas, request.reserves)
+  finish_plan(edit areas, spare - shared)
 
   // The claim works out the spare bytes and the growths for itself, and gets the same as the code.
-  proof gaps_are_the_rest(before, areas, areas.size)
-  spec grown = growths(old areas, areas)
-  prove planned_gaps(areas).sum() * 9 / 10 == for_growth
-  prove every i in 0..areas.size { grown[i] == growth(before[i]) }
-  prove grown == before.map(area => growth(area))
-  prove grown.sum() == before.sum(area => growth(area))
+  spec (planned, grown) = (areas, growths(old areas, areas))
+  proof gaps_are_the_rest(areas, areas, areas.size)
+  prove planned_gaps(areas).sum() == spare
+  prove every i in 0..areas.size { grown[i] == growth(lowered[i]) }
+  prove grown == lowered.map(area => growth(area))
+  prove grown.sum() == lowered.sum(area => growth(area))
+  prove is_plan(planned, capacity)
+  prove is_garwicks_split(planned_gaps(planned), grown)
+
+  areas[request.area].end -= request.count
+  prove lengthened(areas, request) == planned
 }
 
 // Records just those reserves that are lower than the present ones.
@@ -170,64 +191,28 @@ fn lower_reserves(edit areas: [Area], reserves: [Reserve]) {
   }
 }
 
-// Raises each baseline to cover its area's reserve, since filling that isn't growth, and returns
-// the total growth. So reserves that are set later in the plan don't change what has grown.
-fn measure_growth(edit areas: [Area]) -> Int {
-  proved require areas.sum(area => area.occupied()) <= 1 << 56
-  claim every i, area in areas {
-    area == Area { ..(old areas)[i], baseline: max((old areas)[i].baseline, area.reserve) }
-  }
-
-  claim result == areas.sum(area => growth(area))
+// Begins a plan, by giving each area room for just its share of `bytes`, rounded down. Returns how
+// many bytes that shared out.
+fn share_by_growth(edit areas: [Area], bytes: Size) -> Size {
+  proved require areas.size >= 1 and areas.sum(area => area.occupied()) <= largest_size
   claim never panics
-
-  var total = 0
-  for index, edit area in areas {
-    invariant 0 <= total <= (old areas)[..index].sum(each => each.occupied())
-
-    area.baseline = max(area.baseline, area.reserve)
-    total += growth(area)
+  claim every i, area in areas { area == Area { ..(old areas)[i], limit: area.limit } }
+  claim result == areas[areas.size - 1].limit and result <= bytes
+  claim every area in areas { area.limit <= result }
+  claim every i, area in old areas {
+    planned_room(areas, i)
+      == exact_share(bytes, growth(area), (old areas).sum(each => growth(each)))
   }
 
-  total
-}
-
-// Plans the areas end to end, with gaps that are their shares of `bytes`, rounded down.
-fn share_by_growth(edit areas: [Area], bytes: Size, total_growth: Int) {
-  proved require areas.size >= 1 and areas.sum(area => area.occupied()) + bytes <= 1 << 56
-  proved require total_growth == areas.sum(area => growth(area))
-  claim never panics
-  claim areas[areas.size - 1].limit <= (old areas).sum(area => area.occupied()) + bytes
-  claim every i, area in areas {
-    area.start == (old areas)[i].start
-      and area.end == (old areas)[i].end
-      and area.reserve == (old areas)[i].reserve
-      and area.baseline == area.size()
-  }
-
-  claim every i in 0..areas.size {
-    planned_gap(areas, i)
-      == exact_share(bytes, growth((old areas)[i]), (old areas).sum(area => growth(area)))
-  }
-
-  claim every i in 0..areas.size { planned_gap(areas, i) >= 0 }
-  claim every i in 0..areas.size {
-    every j in 0..areas.size {
-      if growth((old areas)[i]) >= growth((old areas)[j]) {
-        planned_gap(areas, i) >= planned_gap(areas, j)
-      }
-    }
-  }
+  claim every i in 0..areas.size { planned_room(areas, i) >= 0 }
 
   spec before = areas
   prove every area in areas { growth(area) <= area.occupied() }
   proof sum_le(areas, area => growth(area), area => area.occupied())
-  prove areas.sum(area => growth(area)) <= 1 << 56
-  var position = 0
-  spec var shared = 0
+  total_growth = areas.sum(area => growth(area))
+  var shared = 0
   for index in 0..areas.size {
-    invariant position == before[..index].sum(area => area.occupied()) + shared
-    invariant position == target(areas, index)
+    invariant shared == target(areas, index)
 
     // Each share is rounded down, so together they never come to more than there is.
     invariant 0 <= shared <= bytes
@@ -235,52 +220,52 @@ fn share_by_growth(edit areas: [Area], bytes: Size, total_growth: Int) {
     invariant every i in index..areas.size { areas[i] == before[i] }
 
     invariant every i in 0..index {
-      planned_gap(areas, i) == exact_share(bytes, growth(before[i]), total_growth)
+      planned_room(areas, i) == exact_share(bytes, growth(before[i]), total_growth)
     }
 
-    edit area = areas[index]
-    share = growth_share(bytes, growth(area), total_growth)
-    spec shared += share
-    proof shares_fit(bytes, shared, before[..index + 1].sum(each => growth(each)), total_growth)
-    position += area.occupied() + share
-    area.limit = position
-    area.baseline = area.size()
+    shared += growth_share(bytes, growth(areas[index]), total_growth)
+    proof shares_fit(bytes, shared, before[..index + 1].sum(area => growth(area)), total_growth)
+    areas[index].limit = shared
   }
 
-  prove every i in 0..areas.size {
-    every j in 0..areas.size {
-      if growth(before[i]) >= growth(before[j]) { planned_gap(areas, i) >= planned_gap(areas, j) }
-    }
-  } by {
-    share_rises(bytes, growth(before[j]), growth(before[i]), total_growth)
-  }
+  shared
 }
 
-// Widens the planned gaps by `bytes` in all. If those don't divide evenly, the first areas get one
-// more each.
-fn share_evenly(edit areas: [Area], bytes: Size) {
-  proved require areas.size >= 1 and every area in areas { area.limit + bytes <= 1 << 56 }
+// Adds room for what each area occupies, and for an even share of `bytes`. If those don't divide
+// evenly, the first areas get one more each. It also resets the baselines, so growth starts afresh.
+fn finish_plan(edit areas: [Area], bytes: Size) {
+  proved require areas.size >= 1 and every area in areas {
+    area.limit + areas.sum(each => each.occupied()) + bytes <= largest_size
+  }
+
   claim never panics
-  claim every i, area in areas { area == Area { ..(old areas)[i], limit: area.limit } }
-  claim areas[areas.size - 1].limit == (old areas)[areas.size - 1].limit + bytes
+  claim every i, area in areas {
+    area == Area { ..(old areas)[i], limit: area.limit, baseline: area.size() }
+  }
+
+  claim areas[areas.size - 1].limit
+    == (old areas)[areas.size - 1].limit + (old areas).sum(area => area.occupied()) + bytes
   claim every i in 0..areas.size {
-    planned_gap(areas, i) - planned_gap(old areas, i)
-      == bytes / areas.size + Int(i < bytes % areas.size)
+    planned_gap(areas, i)
+      == planned_room(old areas, i) + bytes / areas.size + Int(i < bytes % areas.size)
   }
 
   (each, odd) = (bytes / areas.size, bytes % areas.size)
   var added = 0
   for index in 0..areas.size {
-    invariant added == index * each + min(index, odd)
+    invariant added
+      == (old areas)[..index].sum(area => area.occupied()) + index * each + min(index, odd)
     invariant added == target(areas, index) - target(old areas, index)
 
-    added += each + Int(index < odd)
-    areas[index].limit += added
+    edit area = areas[index]
+    added += area.occupied() + each + Int(index < odd)
+    area.limit += added
+    area.baseline = area.size()
   }
 }
 
-// An area's growth, once measure_growth has allowed for its reserve.
-fn growth(area: Area) -> Size { max(area.size() - area.baseline, 0) }
+// How far an area's size is above both its baseline and its reserve.
+fn growth(area: Area) -> Size { max(area.size() - max(area.baseline, area.reserve), 0) }
 
 fn growth_share(bytes: Size, grown: Size, total_growth: Int) -> Size {
   require grown <= total_growth

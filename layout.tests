@@ -9,13 +9,12 @@ fn laid_out(shapes: [(Int, Int, Int)]) -> List<Area> {
   areas
 }
 
-fn gaps_after_adding(shapes: [(Int, Int, Int)], growing: Size, wanted: Size) -> List<Int> {
+fn gaps_after_adding(shapes: [(Int, Int, Int)], growing: Size, count: Size) -> List<Int> {
   var areas = laid_out(shapes), gaps = List<Int>(), start = 0
-  areas[growing].end += wanted
-  capacity = shapes.sum(shape => shape.1 + shape.2)
-  plan(edit areas, capacity, capacity - used(areas))
+  spare = shapes.sum(shape => shape.2) - count
+  plan(edit areas, Request { area: growing, count: count }, spare)
   for index, area in areas {
-    gaps.push(area.limit - start - shapes[index].1 - if index == growing { wanted } else { 0 })
+    gaps.push(area.limit - start - shapes[index].1 - if index == growing { count } else { 0 })
     start = area.limit
   }
 
@@ -44,7 +43,7 @@ test "a reserve is set aside before the spare bytes are shared, and only growth 
   areas[0].reserve = 100
   areas[1].reserve = 20
   areas[2].reserve = 10
-  plan(edit areas, 1400, spare: 1200)
+  plan(edit areas, Request {}, spare: 1200)
   expect areas.map(area => area.limit) == [100 + 40, 140 + 30 + 270 + 40, 1400]
   expect areas.map(area => area.baseline) == [60, 30, 70]
 }
@@ -52,7 +51,7 @@ test "a reserve is set aside before the spare bytes are shared, and only growth 
 test "if no area has grown, all the spare bytes are shared evenly" {
   var areas = laid_out([(0, 0, 10), (4, 4, 6), (9, 2, 8)])
   areas[0].reserve = 13
-  plan(edit areas, 30, spare: 11)
+  plan(edit areas, Request {}, spare: 11)
   expect areas.map(area => area.limit) == [13 + 4, 17 + 4 + 4, 25 + 2 + 3]
 }
 
@@ -75,13 +74,13 @@ test "every spare byte is shared out, and more growth never gets less" (
   shapes = ([first] + others).map(((a, b, c)) => (Int(a), Int(b), Int(c)))
   free = shapes.sum(shape => shape.2)
   growing = Int(pick) % shapes.size
-  wanted = Int(amount) % (free + 1)
+  count = Int(amount) % (free + 1)
   grown = List.filled_by(shapes.size, i => {
-    shapes[i].1 - shapes[i].0 + if i == growing { wanted } else { 0 }
+    shapes[i].1 - shapes[i].0 + if i == growing { count } else { 0 }
   })
 
-  gaps = gaps_after_adding(shapes, growing, wanted)
-  expect gaps.all(gap => gap >= 0) and gaps.sum() == free - wanted
+  gaps = gaps_after_adding(shapes, growing, count)
+  expect gaps.all(gap => gap >= 0) and gaps.sum() == free - count
   for a in 0..gaps.size {
     for b in 0..gaps.size {
       if grown[a] >= grown[b] { expect gaps[a] + 1 >= gaps[b] }

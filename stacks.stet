@@ -9,7 +9,7 @@ pub module
 
 part terms/memory
 
-import ./layout { Area }
+import ./layout { Area, Request }
 import ./shift
 import ./terms/areas as terms
 
@@ -90,7 +90,7 @@ pub fn Memory.spare(self) -> Size {
   claim result == @capacity() - @areas.sum(area => max(area.end - area.start, area.reserve))
 
   proof layout.sizes_fit(@areas, @region.size, @areas.size)
-  @capacity() - layout.used(@areas)
+  @capacity() - layout.total_occupied(@areas)
 }
 
 // How many more bytes an area could take now: its unused reserve, and the spare bytes.
@@ -340,24 +340,8 @@ pub fn Memory.set_reserves(edit self, reserves: [Reserve]) fails Full {
   prove rise == terms.exact_rise(@areas, reserves)
 
   // Reserves that stop short of the next area can only take gaps, which are spare.
-  needs_repack = reserves.any(named => named.size > @areas[named.area].room())
-  if needs_repack {
-    (wanted, spare) = (layout.rise(@areas, reserves), @spare())
-
-    // It takes 128 huge reserves to want more than an Int can say, and then it says its most.
-    if wanted > spare {
-      fail Full { wanted: Int(min(wanted, Int.max_value())), spare }
-    }
-
-    proof layout.fall_is_bounded(@areas, reserves)
-    layout.plan(edit @areas, @region.size, spare - Int(wanted), reserves)
-    spec planned = @areas
-    @bytes_moved += shift.shift(edit @region, edit @areas)
-    @repack_count += 1
-
-    // The shift left the gaps as they were planned.
-    prove terms.gaps(@areas) == terms.planned_gaps(planned)
-    prove terms.growths(old @areas, @areas) == terms.growths(old @areas, planned)
+  if reserves.any(named => named.size > @areas[named.area].room()) {
+    @repack(Request { reserves })
   } else {
     layout.set_reserves(edit @areas, reserves)
     proof layout.sizes_fit(@areas, @region.size, @areas.size)
@@ -366,68 +350,71 @@ pub fn Memory.set_reserves(edit self, reserves: [Reserve]) fails Full {
 
 // Makes an area longer, and returns where its new bytes begin in the region. They hold whatever was
 // left there, perhaps by another area, so the caller has to overwrite them all.
-inline fn Memory.lengthen(edit self, area: Size, wanted: Size) -> Size fails Full {
+inline fn Memory.lengthen(edit self, area: Size, count: Size) -> Size fails Full {
   require area < @area_count()
-  claim fails == (wanted > old @available(area))
-  claim if fails full { full.describes(old self, area, wanted) }
-  claim if fails full { full.wanted <= wanted }
+  claim fails == (count > old @available(area))
+  claim if fails full { full.describes(old self, area, count) }
+  claim if fails full { full.wanted <= count }
   claim if fails { identical(self, old self) }
   claim if succeeds {
-    @size(area) == old @size(area) + wanted
+    @size(area) == old @size(area) + count
       and result == @start(area) + old @size(area)
       and @bytes(area)[..old @size(area)] == old @bytes(area)
   }
 
   claim @keeps_other_areas(old self, area) and @has_same_reserves(old self)
 
-  claim if succeeds and old @size(area) + wanted > old @occupied(area) + old @gap(area) {
+  claim if succeeds and old @size(area) + count > old @occupied(area) + old @gap(area) {
     @is_repack_of(old self)
   } else {
     @has_same_layout(old self)
   }
 
   proof layout.gap_is_spare(@areas, @region.size, area, @areas.size)
-  if wanted > @areas[area].limit - @areas[area].end { @repack(area, wanted) }
+  if count > @areas[area].limit - @areas[area].end { @repack(Request { area, count }) }
   at = @areas[area].end
-  @areas[area].end = at + wanted
+  @areas[area].end = at + count
   at
 }
 
-// Shares out the gaps again, so that an area has room for `wanted` more bytes.
-fn Memory.repack(edit self, area: Size, wanted: Size) fails Full {
-  require area < @area_count()
-  proved require wanted >= @areas[area].unused_reserve()
-  claim fails == (wanted > old @available(area))
-  claim if fails full { full.describes(old self, area, wanted) }
-  claim if fails full { full.wanted <= wanted }
-  claim if fails {
-    identical(self, old self)
-  } else {
-    @areas[area].end + wanted <= @areas[area].limit
+// Shares out the gaps again, so that a request fits. It sets the request's reserves, but leaves any
+// new bytes for the caller to add, so they aren't moved.
+fn Memory.repack(edit self, request: Request) fails Full {
+  proved require terms.is_valid(request, @area_count())
+  spec rise = terms.exact_wanted(old @areas, request)
+  claim fails == (rise > old @spare())
+  claim if fails full {
+    full.wanted == min(rise, Int.max_value()) and full.spare == old @spare()
   }
 
-  claim @has_same_contents(old self) and @has_same_reserves(old self)
+  claim if fails full { request.reserves.size > 0 or full.wanted <= request.count }
+  claim if fails { identical(self, old self) }
+  claim @has_same_contents(old self)
   claim if succeeds {
-    @repack_count == old @repack_count + 1
+    @areas[request.area].end + request.count <= @areas[request.area].limit
+      and @has_reserves(old self, request.reserves)
+      and @repack_count == old @repack_count + 1
       and @bytes_moved == old @bytes_moved + terms.displaced(old @areas, @areas)
-      and terms.is_fair(old @areas, terms.lengthened(@areas, area, wanted))
-      and terms.follows_growth(old @areas, terms.lengthened(@areas, area, wanted))
+      and terms.is_fair(old @areas, terms.lengthened(@areas, request))
+      and terms.follows_growth(old @areas, terms.lengthened(@areas, request))
   }
 
-  (unused, spare) = (@areas[area].unused_reserve(), @spare())
-  if wanted - unused > spare { fail Full { wanted: wanted - unused, spare } }
+  (wanted, spare) = (layout.spare_wanted(@areas, request), @spare())
 
-  // The plan counts the new bytes as part of the area, but they don't exist yet, so aren't moved.
-  @areas[area].end += wanted
-  spec requested = @areas
-  layout.plan(edit @areas, @region.size, spare - (wanted - unused))
-  spec planned = @areas
-  @areas[area].end -= wanted
+  // It takes 128 huge reserves to want more than an Int can say, and then it says its most.
+  if wanted > spare {
+    fail Full { wanted: Int(min(wanted, Int.max_value())), spare }
+  }
+
+  proof layout.fall_is_bounded(@areas, request.reserves)
+  layout.plan(edit @areas, request, spare - Int(wanted))
+  spec planned = terms.lengthened(@areas, request)
   @bytes_moved += shift.shift(edit @region, edit @areas)
   @repack_count += 1
 
   // The shift left the gaps as they were planned.
-  spec after = terms.lengthened(@areas, area, wanted)
-  prove terms.gaps(after) == terms.planned_gaps(planned)
-  prove terms.growths(old @areas, after) == terms.growths(requested, planned)
+  spec met = terms.lengthened(@areas, request)
+  prove terms.gaps(met) == terms.planned_gaps(planned)
+  prove terms.growths(old @areas, met) == terms.growths(old @areas, planned)
+  proof layout.split_is_fair(terms.gaps(met), terms.growths(old @areas, met))
 }

@@ -21,6 +21,19 @@ proof fn share_rises(bytes: Int, less: Int, more: Int, total_growth: Int) {
   }
 }
 
+// In Garwick's split, more growth never gets a gap that's more than a byte smaller.
+pub proof fn split_is_fair(gaps: [Int], growths: [Int]) {
+  require is_garwicks_split(gaps, growths)
+  require (every gap in gaps { gap >= 0 }) and every grown in growths { grown >= 0 }
+  claim every i in 0..gaps.size {
+    every j in 0..gaps.size {
+      if growths[i] >= growths[j] { gaps[i] + 1 >= gaps[j] }
+    }
+  } by {
+    share_rises(gaps.sum() * 9 / 10, growths[j], growths[i], growths.sum())
+  }
+}
+
 // Shares that are rounded down, for part of the growth, come to no more than there is.
 proof fn shares_fit(bytes: Int, shared: Int, grown: Int, total_growth: Int) {
   require bytes >= 0, grown <= total_growth, shared * total_growth <= bytes * grown

@@ -2,7 +2,7 @@
 //
 // Where one restates a function of the code, that's on purpose. The code is checked against it, so
 // if they were merged, one slip would change both.
-import ../layout { Area, Reserve }
+import ../layout { Area, Request, Reserve }
 
 // Where the areas lie, and where they're planned to.
 
@@ -35,10 +35,15 @@ pub spec fn gap_of(area: Area) -> Int { area.limit - max(area.end, area.start + 
 
 pub spec fn gaps(areas: [Area]) -> [Int] { areas.map(area => gap_of(area)) }
 
+// The most that an area could occupy at its target.
+pub spec fn planned_room(areas: [Area], index: Int) -> Int {
+  areas[index].limit - target(areas, index)
+}
+
 // The gap that an area will have once it's shifted to its target. That differs from gap_of only
 // between the plan and the shift.
 pub spec fn planned_gap(areas: [Area], index: Int) -> Int {
-  areas[index].limit - target(areas, index) - areas[index].occupied()
+  planned_room(areas, index) - areas[index].occupied()
 }
 
 pub spec fn planned_gaps(areas: [Area]) -> [Int] {
@@ -47,9 +52,14 @@ pub spec fn planned_gaps(areas: [Area]) -> [Int] {
 
 // What a call asks for.
 
-// The areas as they'll be once one of them has its new bytes.
-pub spec fn lengthened(areas: [Area], area: Int, wanted: Int) -> [Area] {
-  areas.with_item_at(area, Area { ..areas[area], end: areas[area].end + wanted })
+// The areas as they'll be once a request's new bytes are added.
+pub spec fn lengthened(areas: [Area], request: Request) -> [Area] {
+  area = areas[request.area]
+  areas.with_item_at(request.area, Area { ..area, end: area.end + request.count })
+}
+
+pub spec fn is_valid(request: Request, area_count: Int) -> Bool {
+  request.area < area_count and names_each_once(request.reserves, area_count)
 }
 
 // Memory.set_reserves spells this out again, since its `require` lines have to run.
@@ -66,10 +76,17 @@ pub spec fn records_reserves(before: [Area], after: [Area], reserves: [Reserve])
   }
 }
 
-// How much these reserves would raise the total that the areas occupy. This restates layout's
-// `rise`.
+// How much these reserves would raise the total that the areas occupy.
 pub spec fn exact_rise(areas: [Area], reserves: [Reserve]) -> Int {
   reserves.sum(named => max(areas[named.area].size(), named.size) - areas[named.area].occupied())
+}
+
+// The same for a whole request. This restates layout's `spare_wanted`.
+pub spec fn exact_wanted(areas: [Area], request: Request) -> Int {
+  area = areas[request.area]
+  max(area.size() + request.count, area.reserve)
+    - area.occupied()
+    + exact_rise(areas, request.reserves)
 }
 
 // How the spare bytes are shared.
