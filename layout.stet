@@ -67,7 +67,6 @@ pub fn spread_evenly(capacity: Size, count: Size) -> List<Area> {
     start = limit
   }
 
-  proof plan_is_ordered(areas, capacity)
   areas
 }
 

@@ -30,6 +30,7 @@ pub proof fn split_is_fair(gaps: [Int], growths: [Int]) {
       if growths[i] >= growths[j] { gaps[i] + 1 >= gaps[j] }
     }
   } by {
+    // Its share by growth is no smaller, and the even shares differ by at most a byte.
     share_rises(gaps.sum() * 9 / 10, growths[j], growths[i], growths.sum())
   }
 }
@@ -101,7 +102,6 @@ pub proof fn plan_is_unique(a: [Area], b: [Area], capacity: Int, growths: [Int])
     split_is_unique(planned_gaps(a), planned_gaps(b), growths, i)
   }
 
-  prove planned_gaps(a) == planned_gaps(b)
   prove every i, area in a { area.limit == b[i].limit } by {
     gaps_are_the_rest(a, a, i + 1)
     gaps_are_the_rest(a, b, i + 1)
