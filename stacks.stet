@@ -164,7 +164,7 @@ pub inline fn Memory.extend(edit self, area: Size, bytes: [u8]) fails Full {
 }
 
 // Adds bytes from..to of the area `source` to the end of an area, which may be the same one.
-// Passing them to extend would copy them to a temporary buffer first, since a repack may move them.
+// The compiler refuses to pass the memory's own bytes to extend, since a repack may move them.
 pub fn Memory.extend_from(edit self, area: Size, source: Size, from: Size, to: Size) fails Full {
   require area < @area_count(), source < @area_count(), from <= to <= @size(source)
   claim fails == (to - from > old @available(area))
