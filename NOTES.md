@@ -14,11 +14,10 @@ None.
 8. Setting reserves happens whole or not at all.
 
 ## Other rules
-- A repack counts the request that caused it, both in measuring growth and in measuring the gaps.
+- A repack's gaps are measured after the request that caused it has been met.
 - In a repack, bytes that don't divide evenly go to the first areas, one each.
 - A `set_reserves` that names no areas does nothing.
-- `bytes_moved` counts repacking alone. It leaves out the bytes being added, and those that `insert`, `remove_range` and `replace_range` slide within their own area.
-- A refused replacement wants the net growth that the reserve doesn't cover, and gives the spare bytes as they stand, with the old bytes still in place.
+- A refused replacement wants the new bytes less the old and less any unused reserve. Its `spare` doesn't include the old bytes.
 - Apart from any repack, a replacement never slides the bytes before its range.
 - A refusal's message has commas between the thousands of both its numbers.
 - The table of areas is kept beside the region, at 40 bytes an area, and doesn't come out of the capacity.
