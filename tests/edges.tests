@@ -76,3 +76,15 @@ test "areas that take turns to outgrow their gaps repack at every call" {
 
   expect calls == 657 and memory.repack_count == 657 and memory.bytes_moved == 6_985_375
 }
+
+test "two areas that take each other's gaps move the one between them at every turn" {
+  var memory = Memory(2400)
+  memory.grow_by(5, 1200, 0)
+  for turn in 0..20_000 {
+    area = if turn % 2 == 0 { 0 } else { 11 }
+    memory.grow_by(area, 200, 0)
+    memory.truncate(area, 0)
+  }
+
+  expect memory.repack_count == 20_001 and memory.bytes_moved == 24_000_000
+}
