@@ -1,9 +1,11 @@
-// Times a dozen areas in memories of several sizes, beside a List for each area.
+// Times a dozen areas in memories of several sizes, beside a List for each area, and then the
+// refusals of a full memory.
 import random
-import stacks { Memory }
+import stacks { Full, Memory }
 
 const area_count = 12
 const pushes_per_case = 1 << 26
+const refusals_per_case = 1 << 24
 
 // An area for each byte to push. The lower areas are picked more often.
 fn pick_areas(count: Size) -> List<u8> {
@@ -24,7 +26,7 @@ fn time_memory(capacity: Size, percent: Size) {
     (repacks, moved) = (memory.repack_count, memory.bytes_moved)
   }
 
-  time = per_push(Clock.monotonic() - start, rounds * picks.size)
+  time = per_call(Clock.monotonic() - start, rounds * picks.size)
   Console.print(
     "  {percent}% full: {time}, {repacks} repacks and {moved} bytes moved a fill ({checksum})"
   )
@@ -41,11 +43,27 @@ fn time_lists(capacity: Size) {
     for area in picks { checksum += lists[area].pop() else panic("a byte was lost") }
   }
 
-  Console.print("  Lists: {per_push(Clock.monotonic() - start, rounds * picks.size)} ({checksum})")
+  Console.print("  Lists: {per_call(Clock.monotonic() - start, rounds * picks.size)} ({checksum})")
 }
 
-fn per_push(time: Duration, pushes: Size) -> Text {
-  "{(time.float_seconds() * 1e9 / F64(pushes)).to_fixed(2)} ns"
+// Makes a call on each area of a full memory in turn, and prints the time for one refusal.
+fn time_refusals(name: Str, call: fn(edit Memory, Size) fails Full) {
+  var memory = Memory(1200, area_count), checksum = 0
+  memory.grow_by(3, 1200, 0)
+  rounds = refusals_per_case / area_count
+  start = Clock.monotonic()
+  for _ in 0..rounds {
+    for area in 0..area_count {
+      call(edit memory, area) catch full { checksum += full.wanted }
+    }
+  }
+
+  time = per_call(Clock.monotonic() - start, rounds * area_count)
+  Console.print("  {name}: {time} ({checksum})")
+}
+
+fn per_call(time: Duration, calls: Size) -> Text {
+  "{(time.float_seconds() * 1e9 / F64(calls)).to_fixed(2)} ns"
 }
 
 fn main() {
@@ -54,4 +72,8 @@ fn main() {
     for percent in [50, 90, 100] { time_memory(capacity, percent) }
     time_lists(capacity)
   }
+
+  Console.print("Refusals")
+  time_refusals("push", (edit memory, area) => memory.push(area, 0))
+  time_refusals("set_reserve", (edit memory, area) => memory.set_reserve(area, 2000))
 }
