@@ -78,7 +78,7 @@ pub fn total_occupied(areas: [Area]) -> Int {
 }
 
 // How many spare bytes a request needs, which is negative if it gives up more than it takes.
-pub fn spare_wanted(areas: [Area], request: Request) -> i128 {
+pub inline fn spare_wanted(areas: [Area], request: Request) -> i128 {
   proved require is_valid(request, areas.size)
   claim result == exact_wanted(areas, request)
   claim never panics

@@ -9,6 +9,7 @@ pub module
 
 part terms/memory
 
+import hint
 import ./layout { Area, Request }
 import ./shift
 import ./terms/areas as terms
@@ -316,7 +317,12 @@ pub fn Memory.set_reserve(edit self, area: Size, reserve: Size) fails Full {
   claim @has_same_contents(old self)
   claim never allocates
 
-  @set_reserves([Reserve { area, size: reserve }])
+  if reserve > @areas[area].room() {
+    @make_room_for_reserve(area, reserve)
+  } else {
+    @areas[area].reserve = reserve
+    proof layout.sizes_fit(@areas, @region.size, @areas.size)
+  }
 }
 
 // Sets several areas' reserves, in any order, or none of them if they don't all fit. What one area
@@ -341,7 +347,7 @@ pub fn Memory.set_reserves(edit self, reserves: [Reserve]) fails Full {
 
   // Reserves that stop short of the next area can only take gaps, which are spare.
   if reserves.any(named => named.size > @areas[named.area].room()) {
-    @repack(Request { reserves })
+    @make_room(Request { reserves })
   } else {
     layout.set_reserves(edit @areas, reserves)
     proof layout.sizes_fit(@areas, @region.size, @areas.size)
@@ -371,15 +377,32 @@ inline fn Memory.lengthen(edit self, area: Size, count: Size) -> Size fails Full
   }
 
   proof layout.gap_is_spare(@areas, @region.size, area, @areas.size)
-  if count > @areas[area].limit - @areas[area].end { @repack(Request { area, count }) }
+  if count > @areas[area].limit - @areas[area].end { @make_room_for_bytes(area, count) }
   at = @areas[area].end
   @areas[area].end = at + count
   at
 }
 
-// Shares out the gaps again, so that a request fits. It sets the request's reserves, but leaves any
-// new bytes for the caller to add, so they aren't moved.
-fn Memory.repack(edit self, request: Request) fails Full {
+// This and the next are make_room compiled for one shape of request, so that a refusal does none of
+// the work for other shapes. They're kept out of line, since they'd slow the calls that fit.
+fn Memory.make_room_for_bytes(edit self, area: Size, count: Size) fails Full {
+  require area < @area_count()
+  claim if fails full { full.wanted <= count }
+  claim if fails { identical(self, old self) }
+
+  hint.no_inline()
+  @make_room(Request { area, count })
+}
+
+fn Memory.make_room_for_reserve(edit self, area: Size, size: Size) fails Full {
+  require area < @area_count()
+
+  hint.no_inline()
+  @make_room(Request { reserves: [Reserve { area, size }] })
+}
+
+// Refuses a request that wants more than the spare bytes, and otherwise repacks for it.
+inline fn Memory.make_room(edit self, request: Request) fails Full {
   proved require terms.is_valid(request, @area_count())
   spec rise = terms.exact_wanted(old @areas, request)
   claim fails == (rise > old @spare())
@@ -390,16 +413,8 @@ fn Memory.repack(edit self, request: Request) fails Full {
   claim if fails full { request.reserves.size > 0 or full.wanted <= request.count }
   claim if fails { identical(self, old self) }
   claim @has_same_contents(old self)
-  claim if succeeds {
-    @areas[request.area].end + request.count <= @areas[request.area].limit
-      and @has_reserves(old self, request.reserves)
-      and @repack_count == old @repack_count + 1
-      and @bytes_moved == old @bytes_moved + terms.displaced(old @areas, @areas)
-      and terms.is_fair(old @areas, terms.lengthened(@areas, request))
-      and terms.follows_growth(old @areas, terms.lengthened(@areas, request))
-  }
 
-  (wanted, spare) = (layout.spare_wanted(@areas, request), @spare())
+  (spare, wanted) = (@spare(), layout.spare_wanted(@areas, request))
 
   // It takes 128 huge reserves to want more than an Int can say, and then it says its most.
   if wanted > spare {
@@ -407,7 +422,25 @@ fn Memory.repack(edit self, request: Request) fails Full {
   }
 
   proof layout.fall_is_bounded(@areas, request.reserves)
-  layout.plan(edit @areas, request, spare - Int(wanted))
+  @repack(request, spare - Int(wanted))
+}
+
+// Shares out the gaps again, so that a request fits and leaves `spare` bytes. It sets the request's
+// reserves, but leaves any new bytes for the caller to add, so they aren't moved.
+fn Memory.repack(edit self, request: Request, spare: Size) {
+  proved require terms.is_valid(request, @area_count())
+  proved require spare == @spare() - terms.exact_wanted(@areas, request)
+  claim @has_same_contents(old self)
+  claim @areas[request.area].end + request.count <= @areas[request.area].limit
+    and @has_reserves(old self, request.reserves)
+    and @repack_count == old @repack_count + 1
+    and @bytes_moved == old @bytes_moved + terms.displaced(old @areas, @areas)
+    and terms.is_fair(old @areas, terms.lengthened(@areas, request))
+    and terms.follows_growth(old @areas, terms.lengthened(@areas, request))
+
+  // If this were inlined, a refusal would pay to save the registers that it uses.
+  hint.no_inline()
+  layout.plan(edit @areas, request, spare)
   spec planned = terms.lengthened(@areas, request)
   @bytes_moved += shift.shift(edit @region, edit @areas)
   @repack_count += 1

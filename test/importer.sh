@@ -45,6 +45,26 @@ fn main() {
 }
 END
 
+# After a refused extend, the bytes that an area held are still known to be there. This
+# needs no `must` line, without which only the package's quick claims can remove a guard.
+cat > src/main.stet <<'END'
+import local/stacks { Memory }
+
+fn add_or_clear(edit memory: Memory, area: Size, bytes: [u8]) {
+  require area < memory.area_count()
+
+  size = memory.size(area)
+  memory.extend(area, bytes) catch _ { memory.remove_range(area, 0, size) }
+}
+
+fn main() {
+  var memory = Memory(64)
+  add_or_clear(edit memory, 1, Env.args().size.text())
+}
+END
+stet check -v > checked 2>&1 || { cat checked; exit 1; }
+if grep '^src/main.stet:.*: warning: unproved' checked; then exit 1; fi
+
 # However many areas a memory is made with, a caller still knows that they exist after any call,
 # even one that's refused. Each call names a later area, so that it can't learn this from the
 # `require` of the one before.
