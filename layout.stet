@@ -70,11 +70,16 @@ pub fn spread_evenly(capacity: Size, count: Size) -> List<Area> {
   areas
 }
 
-pub fn total_occupied(areas: [Area]) -> Int {
+pub fn total_occupied(areas: [Area]) -> u64 {
   proved require areas.sum(area => area.occupied()) <= largest_size
+  claim result == areas.sum(area => area.occupied())
   claim never panics
 
-  areas.sum(area => area.occupied())
+  // The claim shows that this never wraps. `sum` would test for overflow at each area, which makes
+  // a refusal about a fifth slower.
+  var total: u64 = 0
+  for area in areas { total = total +% u64(area.occupied()) }
+  total
 }
 
 // How many spare bytes a request needs, which is negative if it gives up more than it takes.

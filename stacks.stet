@@ -91,7 +91,8 @@ pub fn Memory.spare(self) -> Size {
   claim result == @capacity() - @areas.sum(area => max(area.end - area.start, area.reserve))
 
   proof layout.sizes_fit(@areas, @region.size, @areas.size)
-  @capacity() - layout.total_occupied(@areas)
+  occupied = layout.total_occupied(@areas)
+  Int(u64(@capacity()) - occupied)
 }
 
 // How many more bytes an area could take now: its unused reserve, and the spare bytes.
