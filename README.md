@@ -168,7 +168,7 @@ out of memory: wanted 9 bytes, with 6 spare
 ```
 
 ## Speed
-A push and its pop take about 3 ns together, much as they would with a separate List for each area. bench/main.stet measures both.
+A push and its pop take about 3 ns together, much as they would with a separate List for each area. A refusal has to total what the areas occupy, and takes about 12 ns with a dozen. bench/main.stet measures all of these.
 
 To change part of an area, use `replace_range`. Removing and then inserting slides the rest of the area twice. Apart from any repack, `replace_range` slides it once, or not at all if the lengths are equal.
 
