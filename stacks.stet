@@ -348,7 +348,7 @@ pub fn Memory.set_reserves(edit self, reserves: [Reserve]) fails Full {
 
   // Reserves that stop short of the next area can only take gaps, which are spare.
   if reserves.any(named => named.size > @areas[named.area].room()) {
-    @make_room(Request { reserves })
+    @make_room_for_reserves(reserves)
   } else {
     layout.set_reserves(edit @areas, reserves)
     proof layout.sizes_fit(@areas, @region.size, @areas.size)
@@ -384,8 +384,8 @@ inline fn Memory.lengthen(edit self, area: Size, count: Size) -> Size fails Full
   at
 }
 
-// This and the next are make_room compiled for one shape of request, so that a refusal does none of
-// the work for other shapes. They're kept out of line, since they'd slow the calls that fit.
+// These three are make_room compiled for each shape of request, so that a refusal does none of the
+// work for other shapes. They're kept out of line, where they can't slow the calls that fit.
 fn Memory.make_room_for_bytes(edit self, area: Size, count: Size) fails Full {
   require area < @area_count()
   claim if fails full { full.wanted <= count }
@@ -400,6 +400,13 @@ fn Memory.make_room_for_reserve(edit self, area: Size, size: Size) fails Full {
 
   hint.no_inline()
   @make_room(Request { reserves: [Reserve { area, size }] })
+}
+
+fn Memory.make_room_for_reserves(edit self, reserves: [Reserve]) fails Full {
+  proved require terms.names_each_once(reserves, @area_count())
+
+  hint.no_inline()
+  @make_room(Request { reserves })
 }
 
 // Refuses a request that wants more than the spare bytes, and otherwise repacks for it.
@@ -418,9 +425,8 @@ inline fn Memory.make_room(edit self, request: Request) fails Full {
   (spare, wanted) = (@spare(), layout.spare_wanted(@areas, request))
 
   // It takes 128 huge reserves to want more than an Int can say, and then it says its most.
-  if wanted > spare {
-    fail Full { wanted: Int(min(wanted, Int.max_value())), spare }
-  }
+  if wanted > Int.max_value() { fail Full { wanted: Int.max_value(), spare } }
+  if wanted > spare { fail Full { wanted: Int(wanted), spare } }
 
   proof layout.fall_is_bounded(@areas, request.reserves)
   @repack(request, spare - Int(wanted))
